@@ -1,0 +1,87 @@
+// The whole bounce: every collision, from the first touch of the stone until the balls have parted.
+import ./balls { Ball }
+import ./column { Body, Column, closing, energy, most_knocks }
+
+// The ball at `level` meets whatever is under it. The time is in ticks.
+pub data Collision { time: Int, level: Size, before: Column, after: Column }
+
+pub type Bounce { pub readonly start: Column, pub readonly collisions: List<Collision> }
+  // Collisions are handled in time order. Each is reached by coasting forward from the one before,
+  // and no Column has balls that overlap, so none can have been skipped on the way.
+  claim every i in 0..@collisions.size { follows_on(@start, @collisions, i) }
+  claim every collision in @collisions { is_real(collision) }
+  // None creates energy, and so the balls never have more than they landed with.
+  claim every collision in @collisions {
+    energy(collision.after.bodies) <= energy(collision.before.bodies) <= energy(@start.bodies)
+  }
+  // None is left over at the end.
+  claim column_after(@start, @collisions, @collisions.size).has_parted()
+
+// The column once this many collisions have happened.
+fn column_after(start: Column, collisions: [Collision], count: Size) -> Column {
+  if count == 0 { start } else { collisions[count - 1].after }
+}
+
+spec fn follows_on(start: Column, collisions: [Collision], i: Size) -> Bool {
+  wait = collisions[i].time - (if i == 0 { 0 } else { collisions[i - 1].time })
+  wait >= 0 and column_after(start, collisions, i).coasts_to(collisions[i].before, wait)
+}
+
+// The two were closing and were less than a tick apart, and no ball was moved or swapped.
+spec fn is_real(collision: Collision) -> Bool {
+  (before, after, level) = (collision.before.bodies, collision.after.bodies, collision.level)
+  level < before.size
+    and before[level].gap < closing(before, level)
+    and after.size == before.size
+    and every i, body in before { after[i].ball == body.ball and after[i].gap == body.gap }
+}
+
+// Each collision uses up one of these, which is why the bounce ends.
+spec fn knocks_left(bodies: [Body]) -> Int { bodies.sum(body => most_knocks - body.knocks) }
+
+proof fn one_knock_fewer(was: [Body], now: [Body], level: Size) {
+  require now.size == was.size
+  require every i, body in was {
+    now[i].knocks == body.knocks + (if i == level { 1 } else { 0 })
+  }
+
+  claim knocks_left(now) == knocks_left(was) - (if level < was.size { 1 } else { 0 })
+
+  if was.size > 0 {
+    one_knock_fewer(was[..was.size - 1], now[..now.size - 1], level)
+  }
+}
+
+// Drops these balls, which are listed from the bottom up.
+pub fn Bounce.of(balls: [Ball]) -> Bounce {
+  claim terminates
+  claim result.start == Column.landing(balls)
+
+  start = Column.landing(balls)
+  var collisions = List<Collision>(), now = copy start, time = 0
+  while now.next_meeting() is some(meeting) {
+    decreases knocks_left(now.bodies)
+    invariant identical(now, column_after(start, collisions, collisions.size))
+    invariant time == if collisions.is_empty() { 0 } else { collisions[collisions.size - 1].time }
+    invariant every i in 0..collisions.size { follows_on(start, collisions, i) }
+    invariant every collision in collisions { is_real(collision) }
+    invariant energy(now.bodies) <= energy(start.bodies)
+    invariant every collision in collisions {
+      energy(collision.after.bodies) <= energy(collision.before.bodies) <= energy(start.bodies)
+    }
+
+    time += meeting.wait
+    before = now.coasted(meeting.wait)
+    after = before.knocked(meeting.level)
+    proof one_knock_fewer(now.bodies, after.bodies, meeting.level)
+    collisions.push(Collision { time, level: meeting.level, before, after })
+    now = after
+  }
+
+  Bounce { start, collisions }
+}
+
+pub fn Bounce.after(self, count: Size) -> Column { column_after(@start, @collisions, count) }
+
+// The balls as they leave.
+pub fn Bounce.end(self) -> Column { @after(@collisions.size) }
