@@ -1,0 +1,49 @@
+// A ball in the air, in a county where the air doesn't slow anything down.
+
+// In feet per second per second.
+pub const gravity = 32.0
+
+// In feet, east of the millstone and above it.
+pub data Point { x: F64, y: F64 }
+
+pub fn Point.plus(self, step: Point, times: F64) -> Point {
+  Point { x: @x + step.x * times, y: @y + step.y * times }
+}
+
+pub fn Point.distance_to(self, other: Point) -> F64 {
+  (east, up) = (other.x - @x, other.y - @y)
+  (east * east + up * up).sqrt()
+}
+
+// The velocity is in feet per second, and the duration is in milliseconds.
+pub type Flight { start: Point, pub readonly velocity: Point, pub readonly duration: Size }
+
+// A flight that lasts until a ball of this radius is on the ground.
+pub fn Flight.new(start: Point, velocity: Point, radius: F64) -> Flight {
+  landing_speed = max(velocity.y * velocity.y + 2.0 * gravity * (start.y - radius), 0.0).sqrt()
+  seconds = (velocity.y + landing_speed) / gravity
+  Flight { start, velocity, duration: to_ms(seconds) }
+}
+
+fn to_ms(seconds: F64) -> Size { (seconds * 1000.0).to_int_clamped().to_size_clamped() }
+
+// Where the ball's center is. It stays where it lands.
+pub fn Flight.at(self, ms: Size) -> Point {
+  seconds = F64(min(ms, @duration)) / 1000.0
+  thrown = @start.plus(@velocity, seconds)
+  Point { ..thrown, y: thrown.y - gravity * seconds * seconds / 2.0 }
+}
+
+pub fn Flight.peak_time(self) -> Size { to_ms(@velocity.y / gravity) }
+pub fn Flight.peak(self) -> Point { @at(@peak_time()) }
+pub fn Flight.landing(self) -> Point { @at(@duration) }
+
+// A distance as it's reported. It's rounded down, so the pea never seems to reach what it didn't.
+pub fn whole_feet(feet: F64) -> Int { feet.abs().floor().to_int_clamped() }
+
+test "a ball thrown up at 64 feet a second rises 64 feet, and is back in four seconds" {
+  flight = Flight(Point { x: 0.0, y: 1.0 }, Point { x: -5.0, y: 64.0 }, 1.0)
+  expect flight.duration == 4_000
+  expect flight.peak() == Point { x: -10.0, y: 65.0 }
+  expect flight.at(9_000) == Point { x: -20.0, y: 1.0 }
+}
