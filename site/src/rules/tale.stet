@@ -1,0 +1,64 @@
+// The storyteller's report of a drop.
+import ./drop { Drop }
+import ./flight { Flight, whole_feet }
+import ./sightings { Sighting, really_happened }
+import ./wording { Voice }
+
+pub data Line { sighting: Sighting, text: Text }
+
+pub type Tale {
+  pub readonly pea: Flight,
+  pub readonly opening: Text,
+  pub readonly lines: List<Line>,
+  pub readonly ending: Text,
+  voice: Voice,
+}
+  // Each line is the sentence for a landmark that the pea really passed.
+  claim every line in @lines {
+    really_happened(@pea, line.sighting)
+      and line.text == wording.sentence(line.sighting.sight, @voice)
+  }
+  // They're in the order that it passed them.
+  claim every i in 1..@lines.size { @lines[i - 1].sighting.time <= @lines[i].sighting.time }
+
+pub fn Tale.of(drop: Drop) -> Tale {
+  claim identical(result.pea, drop.pea())
+
+  pea = drop.pea()
+  voice: Voice = if whole_feet(pea.peak().y) % 2 == 0 { :dry } else { :grand }
+  lines = sightings.along(pea)
+    .map(sighting => Line { sighting, text: wording.sentence(sighting.sight, voice) })
+  Tale { pea, opening: opening(drop), ending: ending(pea, lines.is_empty()), lines, voice }
+}
+
+// What she has said by this many milliseconds into the flight. She never gets ahead of the pea.
+pub fn Tale.told_by(self, time: Size) -> List<Line> {
+  claim every line in result {
+    line.sighting.time <= time and really_happened(@pea, line.sighting)
+  }
+
+  @lines.filter(line => line.sighting.time <= time)
+}
+
+fn opening(drop: Drop) -> Text {
+  if drop.stack.balls.is_empty() { return "I once saw a pea dropped all by its lonesome." }
+  pile = drop.stack.balls.reversed().map(ball => " on a {ball.noun()}").join("")
+  "I once saw a pea{pile}, and down they all came."
+}
+
+fn ending(pea: Flight, passed_nothing: Bool) -> Text {
+  if pea.velocity.y <= 0.0 {
+    return "Thud. That pea never rose an inch, and I won't say it did."
+  }
+
+  (height, east) = (feet(pea.peak().y), pea.landing().x)
+  side = if east < 0.0 { "west" } else { "east" }
+  spot = if whole_feet(east) == 0 { "right where it started" } else { "{feet(east)} to the {side}" }
+  oath = if passed_nothing { "Even I can't stretch that." } else { "And that's the honest truth." }
+  "It got {height} up, and came down {spot}. {oath}"
+}
+
+fn feet(distance: F64) -> Text {
+  count = whole_feet(distance)
+  if count == 1 { "1 foot" } else { "{count.with_commas()} feet" }
+}

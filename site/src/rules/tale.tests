@@ -1,0 +1,46 @@
+import ./balls { Ball }
+import ./drop { Lean }
+import ./landmarks { Place, Target }
+import ./sightings { Sight }
+import ./stack { Stack }
+
+// Each landmark's name in the code is also the word that the storyteller uses for it.
+fn word_for(sight: Sight) -> Text {
+  match sight {
+    :rose_past(target) | :ringed(target) => target.name
+    :went_past(place) => place.name.replace("_", " ")
+  }
+}
+
+fn landmarks_named(text: Str) -> List<Text> {
+  words =
+    Target.all.map(it => word_for(:rose_past(it))) + Place.all.map(it => word_for(:went_past(it)))
+  words.filter(word => text.lower_ascii().replace("pumpkin", "").contains(word))
+}
+
+test "each sentence names its own landmark and no other" (voice: Voice) {
+  sights = Target.all.flat_map(it => [Sight.rose_past(it), Sight.ringed(it)])
+    + Place.all.map(it => Sight.went_past(it))
+  for sight in sights {
+    expect landmarks_named(wording.sentence(sight, voice)) == [word_for(sight)]
+  }
+}
+
+test "the opening and the ending name no landmark" (balls: List<Ball>, lean: Lean) {
+  tale = Tale.of(Drop(Stack.of(balls), lean))
+  expect landmarks_named(tale.opening + tale.ending).is_empty()
+}
+
+test "a whole tale" {
+  tale = Tale.of(Drop(Stack.of([:basketball, :baseball]), 20))
+  expect tale.opening == "I once saw a pea on a baseball on a basketball, and down they all came."
+  expect tale.lines.flat_map(line => landmarks_named(line.text)) == ["porch", "pump", "barn"]
+  expect tale.told_by(800).size == 2
+  expect tale.ending
+    == "It got 37 feet up, and came down 35 feet to the east. And that's the honest truth."
+}
+
+test "she doesn't stretch a poor bounce" {
+  expect Tale.of(Drop(Stack(), 0)).ending
+    == "It got 5 feet up, and came down right where it started. Even I can't stretch that."
+}

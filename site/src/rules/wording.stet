@@ -1,0 +1,60 @@
+// Aunt Tabitha's words. A sentence about a sight names that landmark and no other, and the rest
+// name none at all.
+import ./landmarks { Place, Target }
+import ./sightings { Sight }
+
+// She has two ways to tell each height, so that her tales don't all sound the same.
+pub type Voice = dry | grand
+
+pub fn sentence(sight: Sight, voice: Voice) -> Str {
+  match sight {
+    :rose_past(target) => rising(target, voice)
+    :ringed(target) => ringing(target)
+    :went_past(place) => passing(place)
+  }
+}
+
+table rising(target: Target, voice: Voice) -> Str {
+  :porch    | :dry   => "That pea cleared the porch roof without so much as a good morning."
+  :porch    | :grand => "Up went the pea, over the porch roof, whistling as it went."
+  :barn     | :dry   => "It topped the barn, and the cows all quit chewing."
+  :barn     | :grand => "It rose higher than the barn, and the hens laid square eggs for a week."
+  :windmill | :dry   => "It went by the windmill like it was late for supper."
+  :windmill | :grand => "It passed the windmill, which turned backward out of pure surprise."
+  :pine     | :dry   => "It outgrew the old pine, which had three hundred years' head start."
+  :pine     | :grand => "It shot above the old pine, and the squirrels took off their hats."
+  :steeple  | :dry   => "It rose above the steeple, and the parson lost his place."
+  :steeple  | :grand => "It sailed past the steeple, nearer to heaven than any of us."
+  :kite     | :dry   => "It passed the Tucker boy's kite, and didn't need a string."
+  :kite     | :grand => "It left the Tucker boy's kite looking like a postage stamp."
+  :geese    | :dry   => "It got above the geese, who asked it the way south."
+  :geese    | :grand => "It overtook the geese, and they voted to follow it."
+  :mountain | :dry   => "It looked down on Bald Mountain, and saw where the name came from."
+  :mountain | :grand => "It climbed higher than Bald Mountain, and grew a beard of frost."
+  :balloon  | :dry   => "It passed the Professor's balloon, and he checked his instruments twice."
+  :balloon  | :grand => "It went above the Professor's balloon, and he gave up science on the spot."
+  :clouds   | :dry   => "And then it reached the clouds. One whole mile, or I'm a teapot."
+  :clouds   | :grand => "And then, a full mile up, that little pea touched the clouds."
+}
+
+table ringing(target: Target) -> Str {
+  :porch    => "It parted the fur of the cat on the porch, who has not spoken to me since."
+  :barn     => "It spun the rooster on the barn so fast that we had four winds at once."
+  :windmill => "It shaved the owl on the windmill, who is still asking who did it."
+  :pine     => "It looked in on the nest in the pine, and the crow tried to hatch it."
+  :steeple  => "It whistled through the bell on the steeple, and the town went to church on a Tuesday."
+  :kite     => "It threaded that kite as neat as a buttonhole."
+  :geese    => "It flew in formation with the geese, and honked better than most."
+  :mountain => "It went between the horns of the mountain goat, who never even blinked."
+  :balloon  => "It called in at the balloon, and stirred the Professor's tea."
+  :clouds   => "It poked a hole in the clouds, and it rained pea soup till Thursday."
+}
+
+table passing(place: Place) -> Str {
+  :county_line => "It crossed the county line, where the sheriff had to let it go."
+  :bridge      => "It went past the covered bridge, and never paid the toll."
+  :haystack    => "It went past the haystack, and spotted the needle."
+  :pump        => "It went past the pump, and didn't stop for a drink."
+  :scarecrow   => "It went past the scarecrow, and scared him for a change."
+  :railroad    => "It crossed the railroad, well ahead of the noon express."
+}
