@@ -1,0 +1,18 @@
+// What the player has set up.
+import ./rules/balls { Ball }
+import ./rules/drop { Lean }
+import ./rules/stack { Stack }
+
+pub var stack = Stack.of([:basketball, :baseball])
+pub var lean: Lean = 6
+
+pub fn set_stack(stack: Stack) { @stack = stack }
+pub fn set_lean(lean: Lean) { @lean = lean }
+
+// Moves a ball from the chest to the stack, or back. Returns false if the stack has no room for it.
+pub fn toggle(ball: Ball) -> Bool {
+  var changed = copy @stack
+  if changed.balls.has(ball) { changed.remove(ball) } else if not changed.add(ball) { return false }
+  set_stack(changed)
+  true
+}
