@@ -35,5 +35,5 @@ body { background: var(--paper); color: var(--ink) }
   margin-bottom: 0.4rem;
 }
 
-.panel h2 { margin: 0; font-size: 1rem; font-weight: 700 }
+.panel h2 { margin: 0; font: 700 0.95rem var(--font-heading) }
 .panel small { color: var(--faded-ink); font-size: 0.82rem }

@@ -3,10 +3,11 @@
   flex-direction: column;
   gap: 0.5rem;
   max-width: 110rem;
-  height: 100dvh;
-  min-height: 43rem;
+  min-height: 100dvh;
   margin: auto;
   padding: 0.5rem 0.9rem 0.9rem;
+  background: var(--paper);
+  color: var(--ink);
 }
 
 .masthead { display: flex; align-items: center; gap: 0 1rem }
@@ -24,10 +25,11 @@ h1 {
 main {
   display: grid;
   flex: 1;
-  grid-template: "bench middle telling" minmax(0, 1fr) / 21.5rem minmax(0, 1fr) clamp(18rem, 22vw, 24rem);
+  grid-template: "bench middle telling" 1fr / 21.5rem minmax(0, 1fr) clamp(18rem, 22vw, 24rem);
   gap: 0.7rem;
-  min-height: 0;
 }
 
-main > div { display: flex; flex-direction: column; gap: 0.7rem; min-height: 0 }
+main > div { display: flex; flex-direction: column; gap: 0.7rem }
 .bench { grid-area: bench }
+.middle { grid-area: middle }
+.telling { grid-area: telling }

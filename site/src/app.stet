@@ -2,6 +2,9 @@
 import widgets/toasts
 
 import ./views/bench
+import ./views/controls { Controls }
+import ./views/stage { Stage }
+import ./views/targets { Targets }
 
 view Page() {
   <div class="light poster">
@@ -11,6 +14,8 @@ view Page() {
     </header>
     <main>
       <div class="bench"><bench.Chest/><bench.StackList/></div>
+      <div class="middle"><Stage/><Controls/></div>
+      <div class="telling"><Targets/></div>
     </main>
     <toasts.ToastList/>
   </div>

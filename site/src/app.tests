@@ -1,12 +1,8 @@
-import test_tabs { BrowserTab, css, open_tab, role }
+import test_tabs { css, open_tab, wait }
+
+import ./helpers { drawn_at, measured, pick, stacked }
 
 with test_tabs
-
-fn stacked(tab: BrowserTab) -> List<Text> { tab.texts(css(".pile .entry b")) }
-
-fn pick(tab: BrowserTab, names: [Str]) {
-  for name in names { tab.click(role(:button, name)) }
-}
 
 test "a ball that's picked goes under the pea, and picking it again puts it back" {
   tab = open_tab("/")
@@ -34,4 +30,25 @@ test "the stack can be reordered" {
   tab.press_in("Move Cannonball", "space")
   for key in ["down", "down", "space"] { tab.press(key) }
   expect stacked(tab) == ["Pea", "Baseball", "Basketball", "Cannonball"]
+}
+
+// The pea's center is 35 inches along the stack, whose foot is 6 feet up.
+test "the picture leans the stack as the slider says" {
+  tab = open_tab("/")
+  tab.type("Lean", "-24")
+  expect tab.is_visible("12.0° west")
+  pea = measured(tab, "pea")
+  expect pea.x.is_near(-0.61, 0.02) and pea.y.is_near(8.85, 0.02)
+}
+
+test "picking a target brings its ring into the picture, and changing the stack comes back" {
+  tab = open_tab("/")
+  expect not tab.is_visible("Clouds, 5,280 ft")
+  tab.click(css(".ladder [data-target=clouds]"))
+  wait(2s)
+  ring = drawn_at(tab, ".ring[data-target=clouds]")
+  expect tab.is_visible("Clouds, 5,280 ft") and 0.0 < ring.x < 700.0 and 0.0 < ring.y < 700.0
+  pick(tab, ["Marble"])
+  wait(2s)
+  expect tab.is_visible("Porch roof, 16 ft") and not tab.is_visible("Clouds, 5,280 ft")
 }

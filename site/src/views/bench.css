@@ -15,7 +15,7 @@
   border-radius: 5px;
   background: #f6e7c3;
   line-height: 1.15;
-  white-space: nowrap;
+  text-align: center;
 }
 
 .chest button:hover { background: #fff6dc }
@@ -34,7 +34,10 @@
 .entry { display: flex; flex: 1; align-items: center; gap: 0.4rem; white-space: nowrap }
 .entry b { font-size: 0.9rem }
 .entry small { margin-inline-start: auto }
-.rider { padding: 2px 35px }
+.rider { padding: 0 33px 2px }
+.pile :global(ul) { gap: 2px }
+.pile :global(li) { gap: 4px; min-height: 0; padding: 0; border-color: var(--rule) }
+.pile :global(li button) { width: 28px; min-width: 0; height: 28px; min-height: 0; margin: 0 }
 
 .vacancy {
   margin: 4px 0 0;

@@ -1,0 +1,2 @@
+.trapdoor { transition: rotate 0.15s }
+.sprung { rotate: -95deg }

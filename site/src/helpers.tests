@@ -1,0 +1,25 @@
+import test_tabs { BrowserTab, css, role }
+
+import ./rules/flight { Point }
+
+pub fn stacked(tab: BrowserTab) -> List<Text> { tab.texts(css(".pile .entry b")) }
+
+pub fn pick(tab: BrowserTab, names: [Str]) {
+  for name in names { tab.click(role(:button, name)) }
+}
+
+// Where something is drawn, from a transform that begins "translate(X Y)".
+pub fn drawn_at(tab: BrowserTab, selector: Str) -> Point {
+  transform = tab.attribute(css(selector), "transform") else panic("it has no transform")
+  (_, some(rest)) = transform.cut('(') else panic("the transform has another form")
+  numbers = rest.cut(')').0.words().list().map(word => word.to_float() else panic("not a number"))
+  Point { x: numbers[0], y: numbers[1] }
+}
+
+// Where a ball is in feet, measured off the picture against the rings of the porch and the barn.
+pub fn measured(tab: BrowserTab, ball: Str) -> Point {
+  porch = drawn_at(tab, ".ring[data-target=porch]")
+  scale = (drawn_at(tab, ".ring[data-target=barn]").x - porch.x) / 43.0
+  shown = drawn_at(tab, ".stage [data-ball={ball}]")
+  Point { x: (shown.x - porch.x) / scale - 13.0, y: (porch.y - shown.y) / scale + 18.0 }
+}

@@ -1,0 +1,20 @@
+// The lean, and the buttons under the picture.
+import ../game
+import ../rules/drop { lean_text, most_lean }
+
+pub view Controls() {
+  <div class="panel controls">
+    <label>
+      <span>"Lean: " <b>{lean_text(game.lean)}</b></span>
+      <input
+        type="range"
+        aria-label="Lean"
+        aria-valuetext={lean_text(game.lean)}
+        min={-most_lean}
+        max={most_lean}
+        value={game.lean}
+        on.input={game.set_lean(value)}
+      />
+    </label>
+  </div>
+}

@@ -1,0 +1,89 @@
+// The picture of the yard and the sky above it.
+import icons { Icon }
+
+import ../art/ball_art
+import ../art/county
+import ../game
+import ../lookout
+import ../rules/balls { Ball }
+import ../rules/camera { close_up }
+import ../rules/drop { drop_height }
+import ../rules/flight { Point }
+import ../rules/landmarks { Target }
+
+pub view Stage() {
+  <div class="stage">
+    <svg
+      class="picture"
+      viewBox="0 0 {camera.width} {camera.height}"
+      preserveAspectRatio="xMidYMax meet"
+      role="img"
+      aria-label="The stack in the farmyard, and the targets above it"
+      fill="none"
+      stroke-linecap="round"
+      stroke-linejoin="round"
+    >
+      <county.Backdrop camera={lookout.camera}/>
+      <county.Landmarks camera={lookout.camera}/>
+      <county.Rig camera={lookout.camera} degrees={drop.degrees(game.lean)} is_sprung={false}/>
+      for target in Target.all { <Ring target={target}/> }
+      <LeanLine/>
+      balls = game.stack.with_pea()
+      for level, ball in balls key ball {
+        <PlacedBall ball={ball} center={drop.stacked_at(balls, level, game.lean, drop_height)}/>
+      }
+    </svg>
+    if lookout.goal != close_up {
+      <button class="corner small" on.click={lookout.glide_to(close_up)}>
+        <Icon name={icons.zoom_in}/>"Back to the stack"
+      </button>
+    }
+  </div>
+}
+
+// A point of the county, as a path or a transform wants it.
+fn placed(point: Point) -> Text {
+  shown = lookout.camera.place(point)
+  "{shown.x.to_fixed(1)} {shown.y.to_fixed(1)}"
+}
+
+// However far off the camera is, the pea stays large enough to follow.
+view PlacedBall(ball: Ball, center: Point) {
+  live shown = lookout.camera.place(center)
+  live least = if ball == :pea { 7.0 + 4.0 * lookout.camera.loftiness() } else { 2.5 }
+
+  <ball_art.Drawing
+    ball={ball}
+    x={@shown.x}
+    y={@shown.y}
+    radius={max(ball.radius() * lookout.camera.scale(), @least)}
+  />
+}
+
+view Ring(target: Target) {
+  live radius = target.ring_radius * lookout.camera.scale()
+  live has_room = 65.0 < lookout.camera.place(target.ring()).x < camera.width - 65.0
+
+  if 4.0 < @radius < 150.0 {
+    <g
+      class="ring"
+      stroke-width={min(@radius / 8.0, 4.0)}
+      data-target={target.name}
+      transform="translate({placed(target.ring())})"
+    >
+      <circle r={@radius} class="halo"/>
+      <circle r={@radius} class="hoop" pathLength="24"/>
+      if @radius > 12.0 and @has_room {
+        <text y={-@radius - 9.0}>"{target.label}, {target.height.with_commas()} ft"</text>
+      }
+    </g>
+  }
+}
+
+// Shows the lean, even when the stack is too far away to see.
+view LeanLine() {
+  live foot = Point { x: 0.0, y: drop_height }
+  live tip = @foot.plus(drop.upward(game.lean), lookout.camera.span * 0.55)
+
+  <path class="lean-line" d="M{placed(@foot)}L{placed(@tip)}"/>
+}
