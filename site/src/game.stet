@@ -1,22 +1,40 @@
-// What the player has set up.
+// What the player has set up, and the drop that's playing or was played last.
+import ./frames
 import ./lookout
 import ./rules/balls { Ball }
 import ./rules/camera
+import ./rules/drop { Drop, Lean }
+import ./rules/flight { Flight }
 import ./rules/landmarks { Target }
-import ./rules/drop { Lean }
+import ./rules/pacing { Scene }
 import ./rules/stack { Stack }
 
 pub var stack = Stack.of([:basketball, :baseball])
 pub var lean: Lean = 6
+pub var scene = Scene.poised
+pub var latest: Drop? = none
 
-pub fn look_at(target: Target) { lookout.glide_to(camera.framing(target.ring())) }
+// The flight before the latest, whose trail is left up to aim by.
+pub var earlier: Flight? = none
+
+// The balls in the picture are the latest drop's, until the player begins to set up another.
+pub live pictured = if @scene != :poised and @latest is some(latest) {
+  latest
+} else {
+  Drop(@stack, @lean)
+}
 
 pub fn set_stack(stack: Stack) {
+  hoist()
   @stack = stack
   lookout.glide_to(camera.close_up)
 }
 
-pub fn set_lean(lean: Lean) { @lean = lean }
+// The camera stays where it is, so that the next shot can be aimed by the last one's trail.
+pub fn set_lean(lean: Lean) {
+  hoist()
+  @lean = lean
+}
 
 // Moves a ball from the chest to the stack, or back. Returns false if the stack has no room for it.
 pub fn toggle(ball: Ball) -> Bool {
@@ -24,4 +42,50 @@ pub fn toggle(ball: Ball) -> Bool {
   if changed.balls.has(ball) { changed.remove(ball) } else if not changed.add(ball) { return false }
   set_stack(changed)
   true
+}
+
+pub fn look_at(target: Target) {
+  finish()
+  lookout.glide_to(camera.framing(target.ring()))
+}
+
+pub fn look_at_stack() {
+  hoist()
+  lookout.glide_to(camera.close_up)
+}
+
+fn hoist() {
+  finish()
+  @scene = :poised
+}
+
+pub fn let_go() {
+  if @scene.is_under_way() { return }
+  @earlier = @latest?.pea()
+  @latest = Drop(@stack, @lean)
+  @scene = :falling(drop.drop_height)
+  lookout.glide_to(camera.close_up)
+  if frames.prefers_stillness() { finish() }
+}
+
+task play {
+  run while @scene.is_under_way()
+
+  played = copy @latest else return
+  var clock = await frames.start(), seconds = 0.0
+  loop {
+    seconds += await clock.next()
+    next = pacing.scene_at(played, seconds)
+    if next == :landed { return finish() }
+    @scene = next
+    if next is :flying(time) { lookout.cut_to(camera.framing(played.pea().reach(time))) }
+  }
+}
+
+// Ends a drop that's under way. One that's cut short counts just as if it had been watched.
+pub fn finish() {
+  if not @scene.is_under_way() { return }
+  played = @latest else return
+  @scene = :landed
+  lookout.glide_to(camera.framing(played.pea().reach(played.pea().duration)))
 }

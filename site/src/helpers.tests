@@ -23,3 +23,12 @@ pub fn measured(tab: BrowserTab, ball: Str) -> Point {
   shown = drawn_at(tab, ".stage [data-ball={ball}]")
   Point { x: (shown.x - porch.x) / scale - 13.0, y: (porch.y - shown.y) / scale + 18.0 }
 }
+
+pub fn press_drop(tab: BrowserTab) { tab.click("Let ’er drop!") }
+
+pub fn drop_and_skip(tab: BrowserTab) {
+  press_drop(tab)
+  tab.click("Skip ahead")
+}
+
+pub fn altimeter(tab: BrowserTab) -> List<Text> { tab.texts(css(".altimeter b")) }

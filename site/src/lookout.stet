@@ -10,6 +10,8 @@ pub fn glide_to(goal: Camera) {
   if frames.prefers_stillness() { @camera = goal }
 }
 
+pub fn cut_to(goal: Camera) { (@camera, @goal) = (goal, goal) }
+
 task glide {
   run while @camera != @goal
 

@@ -41,6 +41,18 @@ pub view Badge(ball: Ball, pixels: Int) {
   </svg>
 }
 
+// Marks a collision, at the origin.
+pub view Spark() {
+  <path
+    class="spark"
+    d="M-36 0-14-3-24-14-6-5 0-9 6-5 24-14 14-3 36 0 14 3 24 14 6 5 0 9-6 5-24 14-14 3Z"
+    fill="#ffe36b"
+    stroke="#b23a26"
+    stroke-width="1.5"
+    stroke-linejoin="round"
+  />
+}
+
 view Markings(ball: Ball) {
   match ball {
     :pumpkin => {

@@ -38,6 +38,11 @@ pub fn Flight.peak_time(self) -> Size { to_ms(@velocity.y / gravity) }
 pub fn Flight.peak(self) -> Point { @at(@peak_time()) }
 pub fn Flight.landing(self) -> Point { @at(@duration) }
 
+// How far out and how high the ball has been by this time.
+pub fn Flight.reach(self, ms: Size) -> Point {
+  Point { x: @at(ms).x, y: @at(min(ms, @peak_time())).y }
+}
+
 // A distance as it's reported. It's rounded down, so the pea never seems to reach what it didn't.
 pub fn whole_feet(feet: F64) -> Int { feet.abs().floor().to_int_clamped() }
 

@@ -16,5 +16,13 @@ pub view Controls() {
         on.input={game.set_lean(value)}
       />
     </label>
+    // This is never quite disabled, so that it keeps the keyboard's focus for the next drop.
+    <button
+      class="primary let-go"
+      aria-disabled={game.scene.is_under_way()}
+      on.click={game.let_go()}
+    >
+      "Let ’er drop!"
+    </button>
   </div>
 }

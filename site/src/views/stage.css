@@ -23,3 +23,21 @@ text {
 .halo { stroke: var(--page) }
 .hoop { stroke: var(--barn-red); stroke-dasharray: 1 1; stroke-linecap: butt }
 .lean-line { stroke: var(--ink); stroke-width: 2; stroke-dasharray: 1 8; opacity: 0.55 }
+.trail-edge { stroke: var(--page); stroke-width: 6; opacity: 0.7 }
+.trail { stroke: var(--pea-green); stroke-width: 2.5 }
+.earlier { stroke: var(--ink); stroke-width: 2; opacity: 0.25 }
+
+.altimeter {
+  position: absolute;
+  top: 0.6rem;
+  left: 0.6rem;
+  display: grid;
+  margin: 0;
+  padding: 0.25rem 0.7rem;
+  border-radius: 8px;
+  background: var(--ink);
+  color: var(--page);
+  line-height: 1.15;
+}
+
+.altimeter b { font: 700 clamp(1.1rem, 3vw, 1.7rem) var(--font-heading); font-variant-numeric: tabular-nums }

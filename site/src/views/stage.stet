@@ -8,7 +8,7 @@ import ../lookout
 import ../rules/balls { Ball }
 import ../rules/camera { close_up }
 import ../rules/drop { drop_height }
-import ../rules/flight { Point }
+import ../rules/flight { Flight, Point, whole_feet }
 import ../rules/landmarks { Target }
 
 pub view Stage() {
@@ -25,26 +25,61 @@ pub view Stage() {
     >
       <county.Backdrop camera={lookout.camera}/>
       <county.Landmarks camera={lookout.camera}/>
-      <county.Rig camera={lookout.camera} degrees={drop.degrees(game.lean)} is_sprung={false}/>
+      <county.Rig
+        camera={lookout.camera}
+        degrees={drop.degrees(game.lean)}
+        is_sprung={game.scene != :poised}
+      />
       for target in Target.all { <Ring target={target}/> }
-      <LeanLine/>
-      balls = game.stack.with_pea()
-      for level, ball in balls key ball {
-        <PlacedBall ball={ball} center={drop.stacked_at(balls, level, game.lean, drop_height)}/>
-      }
+      if game.scene == :poised { <LeanLine/> }
+      if game.earlier is some(pea) { <path class="trail earlier" d={trail(pea, pea.duration)}/> }
+      if game.latest is some(played) { <Trail pea={played.pea()}/> }
+      <Balls/>
     </svg>
-    if lookout.goal != close_up {
-      <button class="corner small" on.click={lookout.glide_to(close_up)}>
-        <Icon name={icons.zoom_in}/>"Back to the stack"
-      </button>
+    if game.latest is some(played) and game.scene is (:flying(_) | :landed) {
+      <Altimeter pea={played.pea()}/>
     }
+    <CornerButton/>
   </div>
+}
+
+view CornerButton() {
+  if game.scene.is_under_way() {
+    <button class="corner small" on.click={game.finish()}>
+      <Icon name={icons.fast_forward}/>"Skip ahead"
+    </button>
+  } else if lookout.goal != close_up or game.scene == :landed {
+    <button class="corner small" on.click={game.look_at_stack()}>
+      <Icon name={icons.zoom_in}/>"Back to the stack"
+    </button>
+  }
+}
+
+view Altimeter(pea: Flight) {
+  live highest = whole_feet(pea.reach(game.scene.time_into(pea)).y)
+
+  <p class="altimeter"><b>"{@highest.with_commas()} ft"</b></p>
 }
 
 // A point of the county, as a path or a transform wants it.
 fn placed(point: Point) -> Text {
   shown = lookout.camera.place(point)
   "{shown.x.to_fixed(1)} {shown.y.to_fixed(1)}"
+}
+
+view Balls() {
+  live balls = game.pictured.stack.with_pea()
+
+  for level, ball in @balls key ball {
+    <PlacedBall ball={ball} center={game.scene.place(game.pictured, level)}/>
+  }
+
+  if game.scene is :knocking(index) {
+    level = game.pictured.bounce.collisions[index].level
+    contact =
+      game.scene.place(game.pictured, level).plus(drop.upward(game.lean), -@balls[level].radius())
+    <g transform="translate({placed(contact)})"><ball_art.Spark/></g>
+  }
 }
 
 // However far off the camera is, the pea stays large enough to follow.
@@ -86,4 +121,18 @@ view LeanLine() {
   live tip = @foot.plus(drop.upward(game.lean), lookout.camera.span * 0.55)
 
   <path class="lean-line" d="M{placed(@foot)}L{placed(@tip)}"/>
+}
+
+view Trail(pea: Flight) {
+  live path = trail(pea, game.scene.time_into(pea))
+
+  <path class="trail-edge" d={@path}/>
+  <path class="trail latest" d={@path}/>
+}
+
+// A quadratic curve is exactly a parabola, if its control point is where the launch speed would
+// have taken the pea in half the time.
+fn trail(pea: Flight, time: Size) -> Text {
+  control = pea.at(0).plus(pea.velocity, F64(time) / 2000.0)
+  "M{placed(pea.at(0))} Q{placed(control)} {placed(pea.at(time))}"
 }

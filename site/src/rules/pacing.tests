@@ -1,0 +1,15 @@
+import ./balls { Ball }
+import ./drop { Lean }
+import ./stack { Stack }
+
+test "any drop plays forward, and is over in 13 seconds" (balls: List<Ball>, lean: Lean) {
+  played = Drop(Stack.of(balls), lean)
+  var reached = 0
+  for tenths in 0..130 {
+    time = scene_at(played, F64(tenths) / 10.0).time_into(played.pea())
+    expect reached <= time <= played.pea().duration
+    reached = time
+  }
+
+  expect scene_at(played, 13.0) == :landed
+}
