@@ -4,6 +4,7 @@ import widgets/toasts
 import ./views/bench
 import ./views/controls { Controls }
 import ./views/stage { Stage }
+import ./views/storyteller { Storyteller }
 import ./views/targets { Targets }
 
 view Page() {
@@ -15,7 +16,7 @@ view Page() {
     <main>
       <div class="bench"><bench.Chest/><bench.StackList/></div>
       <div class="middle"><Stage/><Controls/></div>
-      <div class="telling"><Targets/></div>
+      <div class="telling"><Storyteller/><Targets/></div>
     </main>
     <toasts.ToastList/>
   </div>

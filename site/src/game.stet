@@ -8,6 +8,7 @@ import ./rules/flight { Flight }
 import ./rules/landmarks { Target }
 import ./rules/pacing { Scene }
 import ./rules/stack { Stack }
+import ./rules/tale { Line, Tale }
 
 pub var stack = Stack.of([:basketball, :baseball])
 pub var lean: Lean = 6
@@ -22,6 +23,15 @@ pub live pictured = if @scene != :poised and @latest is some(latest) {
   latest
 } else {
   Drop(@stack, @lean)
+}
+
+pub live tale = @latest.map(played => Tale.of(played))
+
+// The lines of the tale that the pea has got to.
+pub live told: List<Line> = if @tale is some(tale) {
+  tale.told_by(@scene.time_into(tale.pea))
+} else {
+  []
 }
 
 pub fn set_stack(stack: Stack) {

@@ -32,3 +32,9 @@ pub fn drop_and_skip(tab: BrowserTab) {
 }
 
 pub fn altimeter(tab: BrowserTab) -> List<Text> { tab.texts(css(".altimeter b")) }
+
+// From the opening stack, builds one that reaches the clouds.
+pub fn build_the_best(tab: BrowserTab) {
+  pick(tab, ["Basketball", "Baseball"])
+  pick(tab, ["Rubber-band ball", "Bowling ball", "Croquet ball", "Jacks ball", "Marble"])
+}

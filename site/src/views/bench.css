@@ -37,7 +37,7 @@
 .rider { padding: 0 33px 2px }
 .pile :global(ul) { gap: 2px }
 .pile :global(li) { gap: 4px; min-height: 0; padding: 0; border-color: var(--rule) }
-.pile :global(li button) { width: 28px; min-width: 0; height: 28px; min-height: 0; margin: 0 }
+.pile :global(li button) { margin: 0 }
 
 .vacancy {
   margin: 4px 0 0;

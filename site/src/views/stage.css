@@ -41,3 +41,17 @@ text {
 }
 
 .altimeter b { font: 700 clamp(1.1rem, 3vw, 1.7rem) var(--font-heading); font-variant-numeric: tabular-nums }
+
+.subtitle {
+  position: absolute;
+  inset: auto 0.4rem 0.4rem;
+  width: fit-content;
+  margin: 0 auto;
+  padding: 0.2rem 0.7rem;
+  border-radius: 8px;
+  background: var(--page);
+  font-size: clamp(0.8rem, 1.3vw, 1.15rem);
+  font-style: italic;
+  line-height: 1.2;
+  text-align: center;
+}

@@ -40,6 +40,7 @@ pub view Stage() {
       <Altimeter pea={played.pea()}/>
     }
     <CornerButton/>
+    <Subtitle/>
   </div>
 }
 
@@ -52,6 +53,16 @@ view CornerButton() {
     <button class="corner small" on.click={game.look_at_stack()}>
       <Icon name={icons.zoom_in}/>"Back to the stack"
     </button>
+  }
+}
+
+// Repeats the high points of the tale where the player is looking. The rest go by too fast.
+view Subtitle() {
+  if game.scene == :landed and game.tale is some(tale) {
+    <p class="subtitle" aria-hidden="true">{tale.ending}</p>
+  } else if game.scene is :flying(_) {
+    line = game.told.last_where(line => line.sighting.sight is :ringed(_)) else return
+    <p class="subtitle" aria-hidden="true">{line.text}</p>
   }
 }
 

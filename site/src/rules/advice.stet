@@ -1,0 +1,45 @@
+// A tip on what held a stack back the most.
+import ./balls { Ball }
+import ./stack { Stack }
+
+pub fn tip(stack: Stack) -> Text {
+  dullest = stack.balls.min_by(ball => ball.bounciness)
+    else return "A pea can't do it alone. Put something heavy under it."
+  if first_pair_under(stack, 1) is some((lower, upper)) {
+    return "The {upper.noun()} outweighs the {lower.noun()} beneath it. Heavy goes at the bottom."
+  }
+
+  too_dull = "The {dullest.noun()} soaks up the bounce. Try something livelier."
+  if dullest.bounciness < 70 { return too_dull }
+  if first_pair_under(stack, 4) is some((lower, upper)) {
+    return "The {lower.noun()} and the {upper.noun()} are too close in weight. Spread them out."
+  }
+
+  if not stack.is_full() {
+    return "There's room for another ball. Fill the widest gap in weight."
+  }
+
+  if dullest.bounciness < 90 { return too_dull }
+  "That's about as fine a stack as this chest can make. Now lean it, and go for the rings."
+}
+
+// The lowest ball that weighs less than `times` the one on top of it, along with that one.
+fn first_pair_under(stack: Stack, times: Int) -> (Ball, Ball)? {
+  for level in 1..stack.balls.size {
+    (lower, upper) = (stack.balls[level - 1], stack.balls[level])
+    if lower.weight < times * upper.weight { return (lower, upper) }
+  }
+
+  none
+}
+
+expect tip(Stack()).starts_with("A pea can't")
+
+expect tip(Stack.of([:bowling, :yarn, :croquet]))
+  .starts_with("The croquet ball outweighs the ball of yarn")
+
+expect tip(Stack.of([:pumpkin, :cannonball])).starts_with("The prize pumpkin soaks")
+expect tip(Stack.of([:golf, :jacks])).contains("too close in weight")
+expect tip(Stack.of([:bowling, :golf])).starts_with("There's room")
+expect tip(Stack.of([:rubber_bands, :bowling, :croquet, :golf, :marble])).starts_with("The golf")
+expect tip(Stack.of([:rubber_bands, :bowling, :croquet, :jacks, :marble])).contains("fine a stack")

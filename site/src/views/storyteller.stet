@@ -1,0 +1,30 @@
+// Aunt Tabitha, who tells the tale as it happens.
+import ../art/portrait
+import ../game
+import ../rules/advice
+
+pub view Storyteller() {
+  <section class="panel storyteller">
+    <div class="teller">
+      <portrait.AuntTabitha/>
+      <div><h2>"Aunt Tabitha tells it"</h2><small>"and she never once told a lie"</small></div>
+    </div>
+    <div class="tale" role="log" aria-label="The tale" tabindex="0" follow={game.told.size}>
+      if game.tale is some(tale) {
+        <p class="opening">{tale.opening}</p>
+        for line in game.told key line.text {
+          <p class="line" class.ringer={line.sighting.sight is :ringed(_)}>{line.text}</p>
+        }
+        if not game.scene.is_under_way() { <p class="ending">{tale.ending}</p> }
+      } else {
+        <p>
+          "Pull up a chair. When a big ball bounces, it hands its hurry to the little one on top, and that one hands it to a littler one still."
+        </p>
+        <p>"You do the dropping, child, and I'll tell folks what the pea did."</p>
+      }
+    </div>
+    if game.latest is some(played) and not game.scene.is_under_way() {
+      <p class="tip"><b>"Almanac tip: "</b>{advice.tip(played.stack)}</p>
+    }
+  </section>
+}

@@ -1,0 +1,63 @@
+import test_tabs { BrowserTab, css, open_tab, wait }
+
+import ../helpers { altimeter, build_the_best, drop_and_skip, pick, press_drop }
+
+with test_tabs
+
+const landmark_words = "porch barn windmill pine steeple kite geese mountain balloon clouds"
+  + " county bridge haystack pump scarecrow railroad"
+
+// The landmarks that are named anywhere in her panel, in the order that they're read.
+fn named(tab: BrowserTab) -> Text {
+  var words = List<Text>()
+  for text in tab.texts(css(".storyteller p")) {
+    for word in landmark_words.words() {
+      if text.lower_ascii().contains(word) { words.push(word) }
+    }
+  }
+
+  words.join(" ")
+}
+
+test "she names a landmark only once the pea has passed it" {
+  set_time_limit(2m)
+  tab = open_tab("/")
+  tab.set_frame_rate(20)
+  tab.type("Lean", "0")
+  expect named(tab) == ""
+  press_drop(tab)
+  for _ in 0..45 {
+    wait(100ms)
+    height = (altimeter(tab).first() else "0").cut(' ').0.to_int() else panic("not a height")
+    expect named(tab) == if height < 16 { "" } else if height < 35 { "porch" } else { "porch barn" }
+    expect tab.count(css(".ending")) == 0
+  }
+
+  wait(1s)
+  expect tab.has_text(css(".ending"), "It got 40 feet up")
+  expect tab.has_text(css(".tip"), "The baseball soaks up the bounce.")
+}
+
+// At 5°, the pea goes about 11 feet up for each foot east. So it's past the pump at 95 feet, the
+// scarecrow at 660 and the railroad at 3,700, and it peaks inside the clouds' ring.
+test "the whole way to the clouds" {
+  tab = open_tab("/")
+  build_the_best(tab)
+  tab.type("Lean", "10")
+  drop_and_skip(tab)
+  expect named(tab)
+    == "porch barn windmill pump pine steeple kite scarecrow geese mountain"
+      + " balloon railroad clouds clouds"
+  expect tab.texts(css(".ringer"))
+    == ["It poked a hole in the clouds, and it rained pea soup till Thursday."]
+}
+
+test "a tale stays while the next stack is built, and goes when that's dropped" {
+  tab = open_tab("/")
+  tab.type("Lean", "20")
+  drop_and_skip(tab)
+  pick(tab, ["Basketball", "Baseball"])
+  expect named(tab) == "porch pump barn"
+  drop_and_skip(tab)
+  expect named(tab) == ""
+}
