@@ -1,8 +1,18 @@
 // The lean, and the buttons under the picture.
+import icons { Icon }
+
 import ../game
 import ../rules/drop { lean_text, most_lean }
+import ./slow_replay { SlowReplay }
 
 pub view Controls() {
+  var is_replaying = false
+
+  fn open_replay() {
+    game.finish()
+    @is_replaying = true
+  }
+
   <div class="panel controls">
     <label>
       <span>"Lean: " <b>{lean_text(game.lean)}</b></span>
@@ -24,5 +34,11 @@ pub view Controls() {
     >
       "Let ’er drop!"
     </button>
+    <button disabled={game.latest is none} on.click={open_replay()}>
+      <Icon name={icons.snail}/>"Slow replay"
+    </button>
   </div>
+  if @is_replaying and game.latest is some(played) {
+    <SlowReplay played={played} on.close={@is_replaying = false}/>
+  }
 }
