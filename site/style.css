@@ -11,6 +11,7 @@
   --rule: #dcc9a0;
   --barn-red: #b23a26;
   --pea-green: #3c7420;
+  --ribbon-blue: #2456b8;
   --gold: #f2b632;
   --font-sans: "Iowan Old Style", Charter, Georgia, "Liberation Serif", serif;
   --font-heading: Rockwell, "Roboto Slab", "DejaVu Serif", Georgia, serif;
@@ -37,3 +38,6 @@ body { background: var(--paper); color: var(--ink) }
 
 .panel h2 { margin: 0; font: 700 0.95rem var(--font-heading) }
 .panel small { color: var(--faded-ink); font-size: 0.82rem }
+
+/* In their usual corner, toasts would cover the very ribbons that they announce. */
+.toasts { --toasts-inset: auto auto 1rem 1rem }

@@ -10,18 +10,6 @@
   color: var(--ink);
 }
 
-.masthead { display: flex; align-items: center; gap: 0 1rem }
-.masthead p { margin: 0; color: var(--faded-ink); font-style: italic }
-
-h1 {
-  margin: 0;
-  color: var(--barn-red);
-  font-size: clamp(1.25rem, 5vw, 1.9rem);
-  font-weight: 800;
-  text-shadow: 2px 2px 0 #f6cd6b;
-  white-space: nowrap;
-}
-
 main {
   display: grid;
   flex: 1;

@@ -1,6 +1,7 @@
 // What the player has set up, and the drop that's playing or was played last.
 import ./frames
 import ./lookout
+import ./prizes
 import ./rules/balls { Ball }
 import ./rules/camera
 import ./rules/drop { Drop, Lean }
@@ -33,6 +34,9 @@ pub live told: List<Line> = if @tale is some(tale) {
 } else {
   []
 }
+
+pub live ringed =
+  Target.all.filter(target => @told.any(line => line.sighting.sight == :ringed(target)))
 
 pub fn set_stack(stack: Stack) {
   hoist()
@@ -97,5 +101,6 @@ pub fn finish() {
   if not @scene.is_under_way() { return }
   played = @latest else return
   @scene = :landed
+  prizes.judge(played, @ringed)
   lookout.glide_to(camera.framing(played.pea().reach(played.pea().duration)))
 }

@@ -1,4 +1,5 @@
 // The balls in the chest, and the pea that rides on top of them.
+import json { Json }
 
 // Everything is weighed in peas, and there are a hundred peas to the ounce.
 pub type Weight = Int where 1 <= it <= 400_000
@@ -22,6 +23,8 @@ pub table Ball | label: Str         | weight: Weight | bounciness: Bounciness | 
   ping_pong    | "Ping-pong ball"   | 10             | 90                     | 9.0
   pea          | "Pea"              | 1              | 96                     | 6.0
 }
+
+pub Ball is Json
 
 // What there is to choose from, heaviest first.
 pub const chest: List<Ball> = Ball.all.filter(ball => ball != :pea)

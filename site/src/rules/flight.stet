@@ -34,7 +34,9 @@ pub fn Flight.at(self, ms: Size) -> Point {
   Point { ..thrown, y: thrown.y - gravity * seconds * seconds / 2.0 }
 }
 
-pub fn Flight.peak_time(self) -> Size { to_ms(@velocity.y / gravity) }
+// The nearest millisecond to the peak, which is the one at which the ball is highest.
+pub fn Flight.peak_time(self) -> Size { to_ms(@velocity.y / gravity + 0.0005) }
+
 pub fn Flight.peak(self) -> Point { @at(@peak_time()) }
 pub fn Flight.landing(self) -> Point { @at(@duration) }
 

@@ -1,4 +1,6 @@
 // The map of the county, in feet from the millstone.
+import json { Json }
+
 import ./flight { Point }
 
 // The targets, lowest first. Each has a ring that rests on top of it, for the pea to fly through.
@@ -14,6 +16,8 @@ pub table Target | label: Str   | height: Int | east: F64 | ring_radius: F64 {
   balloon        | "Balloon"    | 2_900       | -1_100.0  | 220.0
   clouds         | "Clouds"     | 5_280       | 1_000.0   | 400.0
 }
+
+pub Target is Json
 
 pub fn Target.ring(self) -> Point { Point { x: @east, y: F64(@height) + @ring_radius } }
 

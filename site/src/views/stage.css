@@ -22,6 +22,10 @@ text {
 
 .halo { stroke: var(--page) }
 .hoop { stroke: var(--barn-red); stroke-dasharray: 1 1; stroke-linecap: butt }
+.won .hoop { stroke: var(--ribbon-blue); stroke-dasharray: none }
+.burst { fill: var(--gold); opacity: 0; animation: burst 0.9s ease-out }
+@keyframes burst { from { opacity: 0.9 } to { scale: 3.5 } }
+
 .lean-line { stroke: var(--ink); stroke-width: 2; stroke-dasharray: 1 8; opacity: 0.55 }
 .trail-edge { stroke: var(--page); stroke-width: 6; opacity: 0.7 }
 .trail { stroke: var(--pea-green); stroke-width: 2.5 }
@@ -40,6 +44,7 @@ text {
   line-height: 1.15;
 }
 
+.altimeter small { color: var(--gold); font-size: 0.85rem }
 .altimeter b { font: 700 clamp(1.1rem, 3vw, 1.7rem) var(--font-heading); font-variant-numeric: tabular-nums }
 
 .subtitle {

@@ -5,6 +5,7 @@ import ../art/ball_art
 import ../art/county
 import ../game
 import ../lookout
+import ../prizes
 import ../rules/balls { Ball }
 import ../rules/camera { close_up }
 import ../rules/drop { drop_height }
@@ -69,7 +70,10 @@ view Subtitle() {
 view Altimeter(pea: Flight) {
   live highest = whole_feet(pea.reach(game.scene.time_into(pea)).y)
 
-  <p class="altimeter"><b>"{@highest.with_commas()} ft"</b></p>
+  <p class="altimeter">
+    <b>"{@highest.with_commas()} ft"</b>
+    if game.scene == :landed and prizes.is_new_record { <small>"A new record!"</small> }
+  </p>
 }
 
 // A point of the county, as a path or a transform wants it.
@@ -108,15 +112,18 @@ view PlacedBall(ball: Ball, center: Point) {
 
 view Ring(target: Target) {
   live radius = target.ring_radius * lookout.camera.scale()
+  live is_just_won = game.scene is :flying(_) and game.ringed.has(target)
   live has_room = 65.0 < lookout.camera.place(target.ring()).x < camera.width - 65.0
 
   if 4.0 < @radius < 150.0 {
     <g
       class="ring"
+      class.won={@is_just_won or prizes.record.ribbons.has(target)}
       stroke-width={min(@radius / 8.0, 4.0)}
       data-target={target.name}
       transform="translate({placed(target.ring())})"
     >
+      if @is_just_won { <circle r={@radius} class="burst"/> }
       <circle r={@radius} class="halo"/>
       <circle r={@radius} class="hoop" pathLength="24"/>
       if @radius > 12.0 and @has_room {

@@ -15,3 +15,8 @@ li + li { border-top: 1px dotted var(--rule) }
 
 .ladder button:hover { background: var(--paper) }
 .height { margin-inline-start: auto; color: var(--faded-ink) }
+.mark { display: flex; color: var(--rule) }
+.cleared { color: var(--pea-green) }
+.ribbon { color: var(--ribbon-blue) }
+.ribbon :global(svg) { fill: #8fb4f5 }
+.hint { display: block; margin-top: 0.2rem; font-style: italic; line-height: 1.2; text-align: center }

@@ -1,0 +1,73 @@
+import test_tabs { BrowserTab, css, open_tab, wait }
+
+import ./helpers { build_the_best, drop_and_skip, pick, press_drop, stacked }
+
+with test_tabs
+
+fn score(tab: BrowserTab) -> Text { tab.texts(css(".record, .score")).join(", ") }
+
+test "a drop counts once it's over, even if it's cut short" {
+  tab = open_tab("/")
+  press_drop(tab)
+  wait(300ms)
+  expect score(tab) == "0 cleared · 0 ribbons"
+  tab.type("Lean", "-24")
+  expect score(tab) == "Record: 40 ft, 2 cleared · 0 ribbons"
+  expect tab.texts(css(".ladder button:has(.cleared) b")) == ["Barn", "Porch roof"]
+}
+
+test "a record and a ribbon outlast a worse drop and a reload, and the stack can be built again" {
+  tab = open_tab("/")
+  build_the_best(tab)
+  tab.type("Lean", "10")
+  drop_and_skip(tab)
+  expect tab.is_visible("A new record!") and tab.is_visible("A blue ribbon for the clouds!")
+  pick(tab, ["Bowling ball"])
+  tab.type("Lean", "0")
+  drop_and_skip(tab)
+  expect not tab.is_visible("A new record!")
+  tab.reload()
+  expect score(tab) == "Record: 5,535 ft, 10 cleared · 1 ribbon"
+  expect tab.texts(css(".ladder button:has(.ribbon) b")) == ["Clouds"]
+  tab.click("Record: 5,535 ft")
+  expect stacked(tab)
+    == ["Pea", "Marble", "Jacks ball", "Croquet ball", "Bowling ball", "Rubber-band ball"]
+  expect tab.is_visible("5.0° east")
+}
+
+test "drops that are in the air in two tabs at once both count" {
+  (first, second) = (open_tab("/"), open_tab("/"))
+  build_the_best(first)
+  first.type("Lean", "10")
+  press_drop(first)
+  press_drop(second)
+  first.click("Skip ahead")
+  second.click("Skip ahead")
+  expect score(first) == "Record: 5,535 ft, 10 cleared · 1 ribbon" and score(second) == score(first)
+}
+
+test "the last ribbon is celebrated" {
+  tab = open_tab("/")
+  others = Target.all.filter(target => target != :clouds).map(target => "\"{target.name}\"")
+  tab.store(:local, "record", "\{\"feet\": 3000, \"ribbons\": [{others.join(",")}]}")
+  build_the_best(tab)
+  tab.type("Lean", "10")
+  drop_and_skip(tab)
+  expect tab.is_visible("That's every ribbon in the county. Nobody will ever believe you.")
+}
+
+test "starting over asks first" {
+  tab = open_tab("/")
+  drop_and_skip(tab)
+  for button in ["How to play", "Start over", "Cancel"] { tab.click(button) }
+  expect score(tab) == "Record: 40 ft, 2 cleared · 0 ribbons"
+  for button in ["Start over", "Forget them", "Got it"] { tab.click(button) }
+  expect score(tab) == "0 cleared · 0 ribbons"
+}
+
+test "a saved record that was tampered with can't stack a ball twice" {
+  tab = open_tab("/")
+  tab.store(:local, "record", `{"feet": 9, "balls": ["golf", "golf", "pea"]}`)
+  tab.click("Record: 9 ft")
+  expect stacked(tab) == ["Pea", "Golf ball"]
+}

@@ -1,0 +1,73 @@
+// The title, the record, and the instructions.
+import icons { Icon }
+import widgets/dialog
+
+import ../game
+import ../prizes
+import ../rules/stack { Stack }
+
+fn rebuild_record() {
+  // A drop that's still in the air may be about to take the record.
+  game.finish()
+  game.set_stack(Stack.of(prizes.record.balls))
+  game.set_lean(prizes.record.lean)
+}
+
+pub view Masthead() {
+  var shows_help = false
+
+  <header>
+    <h1>"The Tallest Bounce"</h1>
+    <p class="motto">"Stack them heavy to light, let go, and send one pea to the clouds."</p>
+    <div class="tools">
+      if prizes.record.feet > 0 {
+        <button class="ghost record" data-tip="Build that stack again" on.click={rebuild_record()}>
+          <Icon name={icons.trophy}/>"Record: {prizes.record.feet.with_commas()} ft"
+        </button>
+      }
+      <button
+        class="ghost icon"
+        aria-label="How to play"
+        data-tip="How to play"
+        on.click={@shows_help = true}
+      >
+        <Icon name={icons.circle_question_mark}/>
+      </button>
+    </div>
+  </header>
+  if @shows_help { <Help on.close={@shows_help = false}/> }
+}
+
+action start_over() {
+  skip if running
+
+  question = "Forget your record and your ribbons?"
+  if await dialog.confirm(question, accept: "Forget them", is_destructive: true) {
+    game.look_at_stack()
+    prizes.forget()
+  }
+}
+
+view Help(on.close) {
+  <dialog.Dialog class="help" aria-label="Instructions" on.close={on.close()}>
+    <h2>"How to bounce a pea"</h2>
+    <ol>
+      <li>
+        <b>"Stack"</b>
+        " up to five balls. Each should be a good deal lighter than the one beneath, and a knock is only as lively as the duller of its two balls."
+      </li>
+      <li>
+        <b>"Drop"</b>" them, and clear all ten targets. Only the very best stacks reach the clouds."
+      </li>
+      <li>
+        <b>"Lean"</b>
+        " the stack to put the pea through a target's ring, going up or coming down. Each ring wins a blue ribbon."
+      </li>
+      <li><b>"Replay"</b>" the bounce slowly, to see where the speed went."</li>
+    </ol>
+    <footer>
+      <button class="ghost" on.click={start_over()}>"Start over"</button>
+      <button class="primary" autofocus on.click={on.close()}>"Got it"</button>
+    </footer>
+  </dialog.Dialog>
+}
