@@ -1,4 +1,6 @@
 // What the player has set up, and the drop that's playing or was played last.
+import router
+
 import ./frames
 import ./lookout
 import ./prizes
@@ -7,12 +9,13 @@ import ./rules/camera
 import ./rules/drop { Drop, Lean }
 import ./rules/flight { Flight }
 import ./rules/landmarks { Target }
+import ./rules/link
 import ./rules/pacing { Scene }
 import ./rules/stack { Stack }
 import ./rules/tale { Line, Tale }
 
-pub var stack = Stack.of([:basketball, :baseball])
-pub var lean: Lean = 6
+pub var stack = link.read_stack(router.query("stack") else "basketball-baseball")
+pub var lean: Lean = link.read_lean(router.query("lean") else "") else 6
 pub var scene = Scene.poised
 pub var latest: Drop? = none
 

@@ -5,6 +5,7 @@ import widgets/dialog
 import ../game
 import ../prizes
 import ../rules/stack { Stack }
+import ./share { ShareButton }
 
 fn rebuild_record() {
   // A drop that's still in the air may be about to take the record.
@@ -25,6 +26,7 @@ pub view Masthead() {
           <Icon name={icons.trophy}/>"Record: {prizes.record.feet.with_commas()} ft"
         </button>
       }
+      <ShareButton/>
       <button
         class="ghost icon"
         aria-label="How to play"

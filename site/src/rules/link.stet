@@ -1,0 +1,15 @@
+// A stack and its lean, as they're written in a link.
+import ./balls { Ball }
+import ./drop { Lean }
+import ./stack { Stack }
+
+pub fn query(stack: Stack, lean: Lean) -> Text {
+  "?stack={stack.balls.map(ball => ball.name).join("-")}&lean={lean}"
+}
+
+// A link can be edited by hand, so whatever doesn't belong in a stack is left out.
+pub fn read_stack(text: Str) -> Stack {
+  Stack.of(text.split('-').list().filter_map(name => Ball.from_name(name)))
+}
+
+pub fn read_lean(text: Str) -> Lean? { Lean.of(try text.to_int()) }
