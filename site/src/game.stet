@@ -13,6 +13,7 @@ import ./rules/link
 import ./rules/pacing { Scene }
 import ./rules/stack { Stack }
 import ./rules/tale { Line, Tale }
+import ./sound
 
 pub var stack = link.read_stack(router.query("stack") else "basketball-baseball")
 pub var lean: Lean = link.read_lean(router.query("lean") else "") else 6
@@ -78,6 +79,7 @@ fn hoist() {
 
 pub fn let_go() {
   if @scene.is_under_way() { return }
+  sound.wake()
   @earlier = @latest?.pea()
   @latest = Drop(@stack, @lean)
   @scene = :falling(drop.drop_height)
@@ -94,9 +96,17 @@ task play {
     seconds += await clock.next()
     next = pacing.scene_at(played, seconds)
     if next == :landed { return finish() }
-    @scene = next
-    if next is :flying(time) { lookout.cut_to(camera.framing(played.pea().reach(time))) }
+    show(played, next)
   }
+}
+
+fn show(played: Drop, next: Scene) {
+  if next == @scene { return }
+  already_told = @told.size
+  @scene = next
+  if next is :flying(time) { lookout.cut_to(camera.framing(played.pea().reach(time))) }
+  if next is :knocking(index) { sound.knock(played.bounce.collisions[index].ball()) }
+  for line in @told[already_told..] { sound.announce(line.sighting.sight) }
 }
 
 // Ends a drop that's under way. One that's cut short counts just as if it had been watched.

@@ -5,6 +5,8 @@ import ./column { Body, Column, closing, energy, most_knocks }
 // The ball at `level` meets whatever is under it. The time is in ticks.
 pub data Collision { time: Int, level: Size, before: Column, after: Column }
 
+pub fn Collision.ball(self) -> Ball { @before.bodies[@level].ball }
+
 pub type Bounce { pub readonly start: Column, pub readonly collisions: List<Collision> }
   // Collisions are handled in time order. Each is reached by coasting forward from the one before,
   // and no Column has balls that overlap, so none can have been skipped on the way.

@@ -5,6 +5,7 @@ import widgets/dialog
 import ../game
 import ../prizes
 import ../rules/stack { Stack }
+import ../sound
 import ./share { ShareButton }
 
 fn rebuild_record() {
@@ -27,6 +28,7 @@ pub view Masthead() {
         </button>
       }
       <ShareButton/>
+      <SoundButton/>
       <button
         class="ghost icon"
         aria-label="How to play"
@@ -38,6 +40,14 @@ pub view Masthead() {
     </div>
   </header>
   if @shows_help { <Help on.close={@shows_help = false}/> }
+}
+
+view SoundButton() {
+  live label = if sound.is_muted { "Turn the sound on" } else { "Turn the sound off" }
+
+  <button class="ghost icon" aria-label={@label} data-tip={@label} on.click={sound.toggle()}>
+    <Icon name={if sound.is_muted { icons.volume_x } else { icons.volume_2 }}/>
+  </button>
 }
 
 action start_over() {

@@ -5,6 +5,7 @@ import widgets/dialog
 import ../frames
 import ../rules/drop { Drop }
 import ../rules/replay { step }
+import ../sound
 import ./replay_figures { CloseUp, EnergyBar, SpeedBars }
 
 pub view SlowReplay(played: Drop, on.close) {
@@ -20,10 +21,19 @@ pub view SlowReplay(played: Drop, on.close) {
     var clock = await frames.start(), exact = F64(@position)
     while @position < @length {
       exact += per_second * (await clock.next())
-      @position = exact.to_int_clamped(0, @length)
+      advance_to(exact.to_int_clamped(0, @length))
     }
 
     @is_playing = false
+  }
+
+  fn advance_to(next: Size) {
+    if next / step > @position / step
+        and replay.collision_at(played.bounce, next) is some(collision) {
+      sound.knock(collision.ball())
+    }
+
+    @position = next
   }
 
   fn seek(wanted: Int) {

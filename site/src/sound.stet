@@ -1,0 +1,48 @@
+// The knocks of the bounce, and a banjo that climbs with the pea.
+import browser
+import storage
+
+import ./rules/balls { Ball }
+import ./rules/sightings { Sight }
+
+live muting = storage.slot("muted", false)
+pub live is_muted = @muting.value
+
+// A browser allows sound only after a click or a key press, so this is made by `wake`.
+var audio: AudioContext? = none
+
+pub fn toggle() { @muting.set(not @is_muted) }
+
+pub fn wake() {
+  if @audio is none and window.supports("AudioContext") { @audio = AudioContext() }
+}
+
+// A lighter ball has a higher voice, so a good stack plays a rising run.
+pub fn knock(ball: Ball) { pluck(1500.0 / F64(ball.weight).pow(0.21), 0.15) }
+
+// A step of the pentatonic scale for each target, in semitones.
+const scale = [0, 2, 4, 7, 9, 12, 14, 16, 19, 24]
+
+pub fn announce(sight: Sight) {
+  match sight {
+    :rose_past(target) => pluck(pitch(scale[Int(target)]), 0.5)
+    :ringed(_) => for semitones in [19, 24, 28] { pluck(pitch(semitones), 1.4) }
+    :went_past(_) => {}
+  }
+}
+
+fn pitch(semitones: Int) -> F64 { 261.63 * (F64(semitones) / 12.0).exp2() }
+
+fn pluck(frequency: F64, seconds: F64) {
+  if @is_muted { return }
+  context = @audio else return
+  now = context.current_time
+  tone = OscillatorNode(context, frequency: frequency, type: :triangle)
+  volume = GainNode(context)
+  volume.gain.set_value_at_time(0.15, now)
+  volume.gain.exponential_ramp_to_value_at_time(0.001, now + seconds)
+  tone.connect(volume)
+  volume.connect(context.destination)
+  tone.start(now)
+  tone.stop(now + seconds)
+}
