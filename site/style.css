@@ -15,8 +15,11 @@
   --gold: #f2b632;
   --font-sans: "Iowan Old Style", Charter, Georgia, "Liberation Serif", serif;
   --font-heading: Rockwell, "Roboto Slab", "DejaVu Serif", Georgia, serif;
-  --font-size: 16px;
+  --font-size: 1rem;
   --radius: 8px;
+
+  /* Everything grows with a large window, and not just the picture. */
+  font-size: max(100%, min(1.1vw, 2.05vh));
 }
 
 body { background: var(--paper); color: var(--ink) }
@@ -38,6 +41,8 @@ body { background: var(--paper); color: var(--ink) }
 
 .panel h2 { margin: 0; font: 700 0.95rem var(--font-heading) }
 .panel small { color: var(--faded-ink); font-size: 0.82rem }
+
+.toast { border: 2px solid var(--ink); background: #fde7a6; color: var(--ink); font-weight: 700 }
 
 /* In their usual corner, toasts would cover the very ribbons that they announce. */
 .toasts { --toasts-inset: auto auto 1rem 1rem }

@@ -21,3 +21,15 @@ main > div { display: flex; flex-direction: column; gap: 0.7rem }
 .bench { grid-area: bench }
 .middle { grid-area: middle }
 .telling { grid-area: telling }
+
+@media (max-width: 68rem) {
+  main { grid-template: "bench middle" minmax(36rem, auto) "telling telling" auto / 21.5rem minmax(0, 1fr) }
+  .telling { display: grid; grid-template-columns: 1fr 19rem }
+}
+
+/* On a phone, the picture and its buttons fit the first screen, with the chest just below them. */
+@media (max-width: 44rem) {
+  .poster { padding-inline: 0.5rem }
+  main { grid-template: "middle" auto "bench" auto "telling" auto / minmax(0, 1fr) }
+  .telling { grid-template: 24rem auto / minmax(0, 1fr) }
+}

@@ -1,6 +1,6 @@
 import test_tabs { css, open_tab, wait }
 
-import ./helpers { drawn_at, measured, pick, stacked }
+import ./helpers { drawn_at, drop_and_skip, measured, pick, stacked }
 
 with test_tabs
 
@@ -51,4 +51,21 @@ test "picking a target brings its ring into the picture, and changing the stack 
   pick(tab, ["Marble"])
   wait(2s)
   expect tab.is_visible("Porch roof, 16 ft") and not tab.is_visible("Clouds, 5,280 ft")
+}
+
+test "the page fits a phone and a tablet" {
+  tab = open_tab("/")
+  tab.resize(each(340, 768), 800)
+  drop_and_skip(tab)
+  expect not tab.overflows_horizontally(css("html"))
+  tab.click("Slow replay")
+  expect not tab.overflows_horizontally(css("dialog"))
+}
+
+test "nothing that's clicked at random breaks the page" {
+  set_time_limit(3m)
+  tab = open_tab("/")
+  tab.set_frame_rate(4)
+  tab.run_random_steps(60)
+  expect Set.of(stacked(tab)).size == stacked(tab).size
 }

@@ -35,8 +35,8 @@ pub view Drawing(ball: Ball, x: F64, y: F64, radius: F64) {
 }
 
 // A small picture to go beside the ball's name.
-pub view Badge(ball: Ball, pixels: Int) {
-  <svg viewBox="-10 -10 20 20" width={pixels} height={pixels} aria-hidden="true">
+pub view Badge(ball: Ball) {
+  <svg viewBox="-10 -10 20 20" aria-hidden="true">
     <Drawing ball={ball} x={0.0} y={0.0} radius={5.0 + ball.inches / 5.6}/>
   </svg>
 }

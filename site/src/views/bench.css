@@ -22,7 +22,7 @@
 .chest button:focus-visible { outline: 3px solid var(--gold); outline-offset: 0 }
 .chest b { font-size: 0.78rem; letter-spacing: -0.01em }
 .chest small { font-size: 0.76rem }
-.chest :global(svg) { width: 34px; height: 34px; transition: translate 0.15s, opacity 0.15s }
+.chest :global(svg) { width: 2.1rem; height: 2.1rem; transition: translate 0.15s, opacity 0.15s }
 .chest button:hover :global(svg) { translate: 0 -2px }
 
 /* A ball that's on the stack leaves a hollow behind. */
@@ -32,9 +32,10 @@
 
 .pile { flex: 1 }
 .entry { display: flex; flex: 1; align-items: center; gap: 0.4rem; white-space: nowrap }
+.entry :global(svg) { width: 1.6rem; height: 1.6rem }
 .entry b { font-size: 0.9rem }
 .entry small { margin-inline-start: auto }
-.rider { padding: 0 33px 2px }
+.rider { padding: 0 calc(1.6rem + 5px) 2px calc(2rem + 5px) }
 .pile :global(ul) { gap: 2px }
 .pile :global(li) { gap: 4px; min-height: 0; padding: 0; border-color: var(--rule) }
 .pile :global(li button) { margin: 0 }

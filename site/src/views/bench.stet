@@ -24,7 +24,7 @@ pub view Chest() {
           aria-pressed={game.stack.balls.has(ball)}
           on.click={toggle(ball)}
         >
-          <Badge ball={ball} pixels={34}/>
+          <Badge ball={ball}/>
           <b>{ball.label}</b>
           <small id="about-{ball.name}">{about(ball)}</small>
         </button>
@@ -77,6 +77,6 @@ pub view StackList() {
 
 view Entry(ball: Ball) {
   <span class="entry">
-    <Badge ball={ball} pixels={26}/><b>{ball.label}</b><small>{about(ball)}</small>
+    <Badge ball={ball}/><b>{ball.label}</b><small>{about(ball)}</small>
   </span>
 }

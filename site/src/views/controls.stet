@@ -5,6 +5,11 @@ import ../game
 import ../rules/drop { lean_text, most_lean }
 import ./slow_replay { SlowReplay }
 
+fn let_go() {
+  game.let_go()
+  Window.scroll_into_view("stage")
+}
+
 pub view Controls() {
   var is_replaying = false
 
@@ -27,11 +32,7 @@ pub view Controls() {
       />
     </label>
     // This is never quite disabled, so that it keeps the keyboard's focus for the next drop.
-    <button
-      class="primary let-go"
-      aria-disabled={game.scene.is_under_way()}
-      on.click={game.let_go()}
-    >
+    <button class="primary let-go" aria-disabled={game.scene.is_under_way()} on.click={let_go()}>
       "Let ’er drop!"
     </button>
     <button disabled={game.latest is none} on.click={open_replay()}>

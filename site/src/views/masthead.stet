@@ -21,12 +21,12 @@ pub view Masthead() {
   <header>
     <h1>"The Tallest Bounce"</h1>
     <p class="motto">"Stack them heavy to light, let go, and send one pea to the clouds."</p>
+    if prizes.record.feet > 0 {
+      <button class="ghost record" data-tip="Build that stack again" on.click={rebuild_record()}>
+        <Icon name={icons.trophy}/>"Record: {prizes.record.feet.with_commas()} ft"
+      </button>
+    }
     <div class="tools">
-      if prizes.record.feet > 0 {
-        <button class="ghost record" data-tip="Build that stack again" on.click={rebuild_record()}>
-          <Icon name={icons.trophy}/>"Record: {prizes.record.feet.with_commas()} ft"
-        </button>
-      }
       <ShareButton/>
       <SoundButton/>
       <button

@@ -27,7 +27,8 @@ li {
 .zero { position: absolute; top: -2px; bottom: -2px; border-left: 2px solid var(--ink) }
 
 .energy, .energy p { margin: 0 }
-.energy small { margin-inline-start: 0.4rem; color: var(--faded-ink) }
+.energy b { margin-inline-end: 0.6rem }
+.energy small { display: inline-block; color: var(--faded-ink) }
 
 .shares {
   display: flex;

@@ -15,5 +15,6 @@ h2 { margin: 0; color: var(--barn-red); font: 700 1.15rem var(--font-heading) }
 .transport input { flex: 1; min-width: 0 }
 
 @media (max-width: 40rem) {
+  .figures { grid-template: 19rem / minmax(0, 2fr) minmax(0, 3fr); gap: 0.2rem }
   .caption { min-height: 3.9em }
 }

@@ -60,3 +60,11 @@ text {
   line-height: 1.2;
   text-align: center;
 }
+
+@media (max-width: 44rem) {
+  .stage { flex: none; aspect-ratio: 1 }
+  text { font-size: 22px }
+
+  /* The strip of ground is too thin here for a subtitle that wouldn't hide the pea. */
+  .picture { height: calc(100% - 1.2rem); overflow: visible }
+}

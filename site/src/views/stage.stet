@@ -13,7 +13,7 @@ import ../rules/flight { Flight, Point, whole_feet }
 import ../rules/landmarks { Target }
 
 pub view Stage() {
-  <div class="stage">
+  <div class="stage" id="stage">
     <svg
       class="picture"
       viewBox="0 0 {camera.width} {camera.height}"

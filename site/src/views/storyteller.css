@@ -1,6 +1,6 @@
 .storyteller { display: flex; flex: 1; flex-direction: column; gap: 0.4rem }
 .teller { display: flex; align-items: center; gap: 0.6rem; line-height: 1.2 }
-.teller :global(svg) { width: 46px; height: 46px }
+.teller :global(svg) { width: 2.9rem; height: 2.9rem }
 
 /* A long tale scrolls, and doesn't stretch the page. */
 .tale { flex: 1 0 9rem; overflow-y: auto; contain: size }

@@ -20,11 +20,17 @@ pub view Targets() {
   </section>
 }
 
+// On a narrow screen, the picture may be a long way above the list.
+fn show(target: Target) {
+  game.look_at(target)
+  Window.scroll_into_view("stage")
+}
+
 view Rung(target: Target) {
   live is_cleared = prizes.record.has_cleared(target)
   live has_ribbon = prizes.record.ribbons.has(target)
 
-  <button class="plain" data-target={target.name} on.click={game.look_at(target)}>
+  <button class="plain" data-target={target.name} on.click={show(target)}>
     <span class="mark" class.cleared={@is_cleared}>
       <Icon name={if @is_cleared { icons.circle_check } else { icons.circle }}/>
     </span>
