@@ -61,6 +61,16 @@ pub fn Scene.place(self, played: Drop, level: Size) -> Point {
   match self {
     :poised => drop.stacked_at(balls, level, played.lean, drop_height)
     :falling(height) => drop.stacked_at(balls, level, played.lean, height)
-    else => flight.at(@time_into(flight))
+    else => flight.at(@time_into(flight)).plus(Point { x: 1.0, y: 0.0 }, @spill(played, level))
   }
+}
+
+// How far aside each ball under the pea ends up, in feet.
+const spills = [-2.6, 2.4, -4.6, 4.5, -6.2]
+
+// This is only for show. Without it, the balls of an upright stack would all land in one heap.
+fn Scene.spill(self, played: Drop, level: Size) -> F64 {
+  if level == played.stack.balls.size { return 0.0 }
+  settled = min(max(played.flights[level].duration, 700), played.pea().duration)
+  spills[level] * min(F64(@time_into(played.pea())) / F64(max(settled, 1)), 1.0)
 }
