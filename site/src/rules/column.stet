@@ -46,6 +46,9 @@ fn Column.closing_at(self, level: Size) -> Int {
 }
 
 pub fn Column.landing(balls: [Ball]) -> Column {
+  claim result.bodies.map(body => body.ball) == balls
+  claim every body in result.bodies { body.speed == -landing_speed }
+
   Column { bodies: balls.map(ball => Body { ball, gap: starting_gap, speed: -landing_speed }) }
 }
 
@@ -105,7 +108,7 @@ pub fn Column.coasted(self, ticks: Int) -> Column {
 pub fn Column.knocked(self, level: Size) -> Column {
   proved require level < @bodies.size and closing(@bodies, level) > 0
   claim energy(result.bodies) <= energy(@bodies)
-  claim result.bodies.size == @bodies.size
+  claim result.bodies.size == @bodies.size and closing(result.bodies, level) <= 0
   claim every i, body in @bodies {
     result.bodies[i].ball == body.ball
       and result.bodies[i].gap == body.gap

@@ -22,11 +22,11 @@ pub Target is Json
 pub fn Target.ring(self) -> Point { Point { x: @east, y: F64(@height) + @ring_radius } }
 
 // Landmarks on the ground, which a leaning shot may go past.
-pub table Place | label: Str    | east: F64 {
-  county_line   | "County line" | -2_400.0
-  bridge        | "Bridge"      | -560.0
-  haystack      | "Haystack"    | -90.0
-  pump          | "Pump"        | 9.0
-  scarecrow     | "Scarecrow"   | 62.0
-  railroad      | "Railroad"    | 420.0
+pub table Place | east: F64 {
+  county_line   | -2_400.0
+  bridge        | -560.0
+  haystack      | -90.0
+  pump          | 9.0
+  scarecrow     | 62.0
+  railroad      | 420.0
 }

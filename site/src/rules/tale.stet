@@ -1,7 +1,7 @@
 // The storyteller's report of a drop.
 import ./drop { Drop }
-import ./flight { Flight, whole_feet }
-import ./sightings { Sighting, really_happened }
+import ./flight { Flight, Point, whole_feet }
+import ./sightings { Sight, Sighting, really_happened }
 import ./wording { Voice }
 
 pub data Line { sighting: Sighting, text: Text }
@@ -18,11 +18,24 @@ pub type Tale {
     really_happened(@pea, line.sighting)
       and line.text == wording.sentence(line.sighting.sight, @voice)
   }
+  // She never credits the pea with a height or a distance that it hadn't reached.
+  claim every line in @lines {
+    is_no_boast(line.sighting.sight, @pea.at(line.sighting.time))
+  }
   // They're in the order that it passed them.
   claim every i in 1..@lines.size { @lines[i - 1].sighting.time <= @lines[i].sighting.time }
 
+spec fn is_no_boast(sight: Sight, pea: Point) -> Bool {
+  match sight {
+    :rose_past(target) => F64(target.height) <= pea.y
+    :went_past(place) => 0.0 <= place.east <= pea.x or pea.x <= place.east <= 0.0
+    :ringed(target) => pea.distance_to(target.ring()) <= target.ring_radius
+  }
+}
+
 pub fn Tale.of(drop: Drop) -> Tale {
   claim identical(result.pea, drop.pea())
+  claim result.lines.map(line => line.sighting) == sightings.along(drop.pea())
 
   pea = drop.pea()
   voice: Voice = if whole_feet(pea.peak().y) % 2 == 0 { :dry } else { :grand }
@@ -36,6 +49,8 @@ pub fn Tale.told_by(self, time: Size) -> List<Line> {
   claim every line in result {
     line.sighting.time <= time and really_happened(@pea, line.sighting)
   }
+
+  claim every i in 1..result.size { result[i - 1].sighting.time <= result[i].sighting.time }
 
   @lines.filter(line => line.sighting.time <= time)
 }
