@@ -166,11 +166,6 @@ fn clump_bottom(bodies: [Body], level: Size) -> Size? {
 
   var bottom = level
   while bottom > 0 {
-    invariant bottom <= level
-    invariant level == 0
-      or (if bottom == 0 { 0 } else { bodies[bottom - 1].speed }) == bodies[level - 1].speed
-    invariant every i in bottom..level { bodies[i].speed == bodies[level - 1].speed }
-
     bottom -= 1
     if not bodies[bottom].is_jammed() { return bottom }
   }
@@ -203,7 +198,6 @@ fn set_speed(edit bodies: List<Body>, from: Size, to: Size, speed: Int) {
   }
 
   for level in from..to {
-    invariant bodies.size == old bodies.size
     invariant every i, was in old bodies {
       bodies[i] == if from <= i < level { Body { ..was, speed } } else { was }
     }

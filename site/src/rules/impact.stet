@@ -34,11 +34,6 @@ pub fn exchange(lower: Mover, upper: Mover, bounciness: Bounciness) -> (Int, Int
   proof exact_loss(lower, upper, bounciness, lower_scaled, upper_scaled, scale)
   proof rounding_loses(lower.weight, lower_scaled, scale)
   proof rounding_loses(upper.weight, upper_scaled, scale)
-  proof cancel_square(
-    energy(lower.weight, lower_scaled / scale) + energy(upper.weight, upper_scaled / scale),
-    energy(lower.weight, lower.speed) + energy(upper.weight, upper.speed),
-    scale,
-  )
 
   (lower_scaled / scale, upper_scaled / scale)
 }
@@ -67,7 +62,6 @@ proof fn exact_loss(
   weights = lower.weight * upper.weight * (lower.weight + upper.weight)
   dullness = (100 - bounciness) * (100 + bounciness)
   prove before * (scale * scale) - after == weights * dullness * closing * closing
-  mul_nonnegative(weights, dullness)
   mul_nonnegative(weights * dullness, closing * closing)
 }
 
@@ -78,12 +72,4 @@ proof fn rounding_loses(weight: Int, scaled: Int, scale: Int) {
   rounded = scaled / scale * scale
   product_grows(rounded, rounded, scaled, scaled)
   product_grows(-rounded, -rounded, -scaled, -scaled)
-  mul_monotonic(rounded * rounded, scaled * scaled, weight)
-}
-
-proof fn cancel_square(a: Int, b: Int, scale: Int) {
-  require scale > 0, a * (scale * scale) <= b * (scale * scale)
-  claim a <= b
-
-  scaling_keeps_order(a, b, scale * scale)
 }
