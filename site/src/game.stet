@@ -89,6 +89,7 @@ pub fn let_go() {
 
 task play {
   run while @scene.is_under_way()
+  restart on @latest
 
   played = copy @latest else return
   var clock = await frames.start(), seconds = 0.0

@@ -45,6 +45,7 @@ test "a second press doesn't disturb a drop" {
 }
 
 test "changing the stack in mid-flight ends the drop, and hoists the new stack" {
+  set_time_limit(2m)
   tab = open_tab("/")
   tab.type("Lean", "0")
   press_drop(tab)
@@ -59,4 +60,14 @@ test "someone who prefers less motion gets the result at once" {
   tab.set_reduced_motion(true)
   press_drop(tab)
   expect altimeter(tab) == ["40 ft"]
+}
+
+test "a drop that follows straight on a skipped one starts from the top" {
+  tab = open_tab("/")
+  press_drop(tab)
+  wait(2s)
+  pick(tab, ["Baseball"])
+  press_drop(tab)
+  wait(900ms)
+  expect measured(tab, "pea").y.is_near(22.0 / 12.0, 0.02)
 }

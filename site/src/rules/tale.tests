@@ -44,3 +44,8 @@ test "she doesn't stretch a poor bounce" {
   expect Tale.of(Drop(Stack(), 0)).ending
     == "It got 5 feet up, and came down right where it started. Even I can't stretch that."
 }
+
+test "she admits it when the pea only slides off" {
+  pea = Flight(Point { x: 1.0, y: 5.0 }, Point { x: 4.0, y: -0.8 }, 0.25)
+  expect ending(pea, true) == "Thud. That pea never rose an inch, and I won't say it did."
+}
