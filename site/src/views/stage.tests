@@ -1,0 +1,31 @@
+import test_tabs { css, open_tab, wait }
+
+import ../helpers { build_the_best, drawn_at, press_drop }
+
+with test_tabs
+
+// In the close-up, 23 feet fill the 630 units above the ground.
+test "a ring is drawn where it's judged, and at the same size" {
+  tab = open_tab("/")
+  radius = (tab.attribute(css("[data-target=porch] .hoop"), "r") else "").to_float()
+    else panic("no radius")
+  expect (radius * 23.0 / 630.0).is_near(2.0, 0.01)
+  expect ((630.0 - drawn_at(tab, ".ring[data-target=porch]").y) * 23.0 / 630.0).is_near(18.0, 0.01)
+}
+
+test "a ring turns blue as the pea goes through it, and stays so" {
+  set_time_limit(2m)
+  tab = open_tab("/")
+  tab.set_frame_rate(10)
+  build_the_best(tab)
+  tab.type("Lean", "10")
+  press_drop(tab)
+  wait(7s)
+  expect tab.count(css(".won")) == 0 and tab.count(css(".subtitle")) == 0
+  wait(3500ms)
+  expect tab.texts(css(".won text")) == ["Clouds, 5,280 ft"]
+  expect tab.has_text(css(".subtitle"), "It poked a hole in the clouds")
+  wait(3s)
+  expect tab.texts(css(".won text")) == ["Clouds, 5,280 ft"]
+  expect tab.has_text(css(".subtitle"), "It got 5,535 feet up")
+}
