@@ -15,8 +15,16 @@ pub fn Point.distance_to(self, other: Point) -> F64 {
   (east * east + up * up).sqrt()
 }
 
-// The velocity is in feet per second, and the duration is in milliseconds.
-pub type Flight { start: Point, pub readonly velocity: Point, pub readonly duration: Size }
+// A flight is drawn by the millisecond, but the pea can pass two landmarks in one of those. So the
+// moment at which it passes each is counted in nanoseconds.
+pub const nanos_per_ms = 1_000_000
+
+// As many milliseconds as can be counted in nanoseconds.
+const most_ms = (1 << 56) / nanos_per_ms
+pub type Millis = Int where 0 <= it <= most_ms
+
+// The velocity is in feet per second.
+pub type Flight { start: Point, pub readonly velocity: Point, pub readonly duration: Millis }
 
 // A flight that lasts until a ball of this radius is on the ground.
 pub fn Flight.new(start: Point, velocity: Point, radius: F64) -> Flight {
@@ -25,11 +33,13 @@ pub fn Flight.new(start: Point, velocity: Point, radius: F64) -> Flight {
   Flight { start, velocity, duration: to_ms(seconds) }
 }
 
-fn to_ms(seconds: F64) -> Size { (seconds * 1000.0).to_int_clamped().to_size_clamped() }
+fn to_ms(seconds: F64) -> Millis { (seconds * 1000.0).to_int_clamped(0, most_ms) }
 
 // Where the ball's center is. It stays where it lands.
-pub fn Flight.at(self, ms: Size) -> Point {
-  seconds = F64(min(ms, @duration)) / 1000.0
+pub fn Flight.at(self, ms: Size) -> Point { @at_moment(min(ms, @duration) * nanos_per_ms) }
+
+pub fn Flight.at_moment(self, nanos: Int) -> Point {
+  seconds = F64(nanos) / 1e9
   thrown = @start.plus(@velocity, seconds)
   Point { ..thrown, y: thrown.y - gravity * seconds * seconds / 2.0 }
 }

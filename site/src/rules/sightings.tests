@@ -15,39 +15,64 @@ test "landmarks on the ground are mixed in with those in the sky" {
   expect sights([:basketball, :baseball], -20) == [:rose_past(:porch), :rose_past(:barn)]
 }
 
+// The pump comes at 784.6 ms, and the barn's height at 784.9.
+test "two landmarks in the same millisecond are in the order that they were passed" {
+  expect sights([:jacks, :rubber_bands, :bowling], 17)[..3]
+    == [:rose_past(:porch), :went_past(:pump), :rose_past(:barn)]
+}
+
+// No drop has two closer together than these, which are 678 nanoseconds apart.
+test "two landmarks in the same microsecond are told apart" {
+  seen = along(Drop(Stack.of([:golf, :pumpkin, :rubber_bands, :basketball, :croquet]), 8).pea())
+  expect seen.filter(it => it.moment / nanos_per_ms == 1_398) == [
+    Sighting { sight: :rose_past(:windmill), moment: 1_398_627_597 },
+    Sighting { sight: :went_past(:pump), moment: 1_398_628_274 },
+  ]
+}
+
 test "even the tallest stack starts short of every landmark" {
   balls = Stack.of(chest.sorted_by(ball => -ball.inches.to_int_clamped())).with_pea()
   expect stacked_at(balls, 5, 0, drop_height).y < F64(Target.porch.height)
   expect Place.all.all(place => stacked_at(balls, 5, most_lean, 0.0).x < place.east.abs())
 }
 
-// This solves for each moment with algebra, where the code looks at one millisecond after another.
-test "every height and place is seen when the formulas say, and only then" (
-  balls: List<Ball>,
-  lean: Lean,
-) {
-  pea = Drop(Stack.of(balls.sorted_by(ball => -ball.weight)), lean).pea()
-  (start, velocity, seen) = (pea.at(0), pea.velocity, along(pea))
+// What the pea passes, in order, and after how many seconds. This solves for each with algebra,
+// where the code looks at one millisecond after another.
+fn solve(pea: Flight) -> List<(Sight, F64)> {
+  (start, velocity) = (pea.at(0), pea.velocity)
+  var solved = List<(Sight, F64)>()
   for target in Target.all {
     to_spare = velocity.y * velocity.y - 64.0 * (F64(target.height) - start.y)
-    seconds = if to_spare < 0.0 { 1e6 } else { (velocity.y - to_spare.sqrt()) / 32.0 }
-    expect times_of(seen, :rose_past(target)) == if_flying(pea, seconds)
+    if to_spare >= 0.0 {
+      solved.push((:rose_past(target), (velocity.y - to_spare.sqrt()) / 32.0))
+    }
   }
 
   for place in Place.all {
     is_toward = place.east * velocity.x > 0.0
-    seconds = if is_toward { (place.east - start.x) / velocity.x } else { 1e6 }
-    expect times_of(seen, :went_past(place)) == if_flying(pea, seconds)
+    if is_toward {
+      solved.push((:went_past(place), (place.east - start.x) / velocity.x))
+    }
+  }
+
+  solved.retain(((_, seconds)) => seconds <= F64(pea.duration) / 1000.0)
+  solved.sort_with((a, b) => a.1 < b.1)
+  solved
+}
+
+fn expect_as_solved(pea: Flight) {
+  seen = along(pea).filter(sighting => sighting.sight is not :ringed(_))
+  solved = solve(pea)
+  expect seen.map(sighting => sighting.sight) == solved.map(((sight, _)) => sight)
+
+  // A moment is rounded up to a whole nanosecond.
+  for i, sighting in seen {
+    expect F64(sighting.moment).is_near(solved[i].1 * 1e9 + 0.5, 0.6)
   }
 }
 
-fn times_of(seen: [Sighting], sight: Sight) -> List<Int> {
-  seen.filter(sighting => sighting.sight == sight).map(sighting => Int(sighting.time))
-}
-
-fn if_flying(pea: Flight, seconds: F64) -> List<Int> {
-  time = (seconds * 1000.0).ceil().to_int_clamped()
-  if time <= pea.duration { [time] } else { [] }
+test "every landmark is seen when the formulas say, and only then" (balls: List<Ball>, lean: Lean) {
+  expect_as_solved(Drop(Stack.of(balls.sorted_by(ball => -ball.weight)), lean).pea())
 }
 
 fn can_ring(stack: Stack, target: Target) -> Bool {

@@ -1,6 +1,6 @@
 // The storyteller's report of a drop.
 import ./drop { Drop }
-import ./flight { Flight, Point, whole_feet }
+import ./flight { Flight, Point, nanos_per_ms, whole_feet }
 import ./sightings { Sight, Sighting, really_happened }
 import ./wording { Voice }
 
@@ -20,10 +20,10 @@ pub type Tale {
   }
   // She never credits the pea with a height or a distance that it hadn't reached.
   claim every line in @lines {
-    is_no_boast(line.sighting.sight, @pea.at(line.sighting.time))
+    is_no_boast(line.sighting.sight, @pea.at_moment(line.sighting.moment))
   }
   // They're in the order that it passed them.
-  claim every i in 1..@lines.size { @lines[i - 1].sighting.time <= @lines[i].sighting.time }
+  claim every i in 1..@lines.size { @lines[i - 1].sighting.moment <= @lines[i].sighting.moment }
 
 spec fn is_no_boast(sight: Sight, pea: Point) -> Bool {
   match sight {
@@ -47,12 +47,12 @@ pub fn Tale.of(drop: Drop) -> Tale {
 // What she has said by this many milliseconds into the flight. She never gets ahead of the pea.
 pub fn Tale.told_by(self, time: Size) -> List<Line> {
   claim every line in result {
-    line.sighting.time <= time and really_happened(@pea, line.sighting)
+    line.sighting.moment <= time * nanos_per_ms and really_happened(@pea, line.sighting)
   }
 
-  claim every i in 1..result.size { result[i - 1].sighting.time <= result[i].sighting.time }
+  claim every i in 1..result.size { result[i - 1].sighting.moment <= result[i].sighting.moment }
 
-  @lines.filter(line => line.sighting.time <= time)
+  @lines.filter(line => line.sighting.moment.ceil_div(nanos_per_ms) <= time)
 }
 
 fn opening(drop: Drop) -> Text {
