@@ -36,33 +36,80 @@ pub spec fn really_happened(pea: Flight, sighting: Sighting) -> Bool {
     }
 }
 
+pub spec fn leaves_none_out(pea: Flight, seen: [Sighting]) -> Bool {
+  every sight: Sight {
+    if ever_passes(pea, sight) {
+      any sighting in seen { sighting.sight == sight }
+    }
+  }
+}
+
+pub spec fn repeats_none(seen: [Sighting]) -> Bool { seen.all_distinct(sighting => sighting.sight) }
+
+proof fn is_listed(sight: Sight) { claim all_sights.has(sight) }
+
 // Everything that the pea passed, in the order that it first did.
 pub fn along(pea: Flight) -> List<Sighting> {
   claim every sighting in result { really_happened(pea, sighting) }
   claim every i in 1..result.size { result[i - 1].moment <= result[i].moment }
-  claim every sight in all_sights {
-    if ever_passes(pea, sight) {
-      any sighting in result { sighting.sight == sight }
+  claim leaves_none_out(pea, result)
+  claim repeats_none(result)
+
+  prove every sight: Sight { all_sights.has(sight) } by { is_listed(sight) }
+  var seen = List<Sighting>()
+  for i, sight in all_sights {
+    invariant repeats_none(seen)
+    invariant every sighting in seen {
+      really_happened(pea, sighting) and all_sights[..i].has(sighting.sight)
     }
+
+    invariant every done in all_sights[..i] {
+      if ever_passes(pea, done) {
+        any sighting in seen { sighting.sight == done }
+      }
+    }
+
+    if first_sighting(pea, sight) is some(sighting) { seen.push(sighting) }
   }
 
-  var seen = all_sights.filter_map(sight => first_sighting(pea, sight))
   seen.sort_by(sighting => sighting.moment)
   seen
 }
 
 fn first_sighting(pea: Flight, sight: Sight) -> Sighting? {
-  claim (result is none) == not ever_passes(pea, sight)
+  claim if result is none { not ever_passes(pea, sight) }
   claim if result is some(sighting) { sighting.sight == sight and really_happened(pea, sighting) }
 
-  for time in 0..=pea.duration {
-    if not sight.is_passed_at(pea.at(time)) { continue }
-    if time == 0 { return Sighting { sight, moment: 0 } }
-    moment = crossing(pea, sight, (time - 1) * nanos_per_ms, time * nanos_per_ms)
-    return Sighting { sight, moment }
+  var was = pea.at(0)
+  if sight.is_passed_at(was) { return Sighting { sight, moment: 0 } }
+  for time in 1..=pea.duration {
+    (now, began) = (pea.at(time), (time - 1) * nanos_per_ms)
+    if sight.is_passed_at(now) {
+      return Sighting { sight, moment: crossing(pea, sight, began, time * nanos_per_ms) }
+    }
+
+    // A pea that grazes a ring can be in and out again within the millisecond.
+    if sight is :ringed(target)
+        and nanos_to_nearest(was, now, target.ring()) is some(nanos)
+        and sight.is_passed_at(pea.at_moment(began + nanos)) {
+      return Sighting { sight, moment: crossing(pea, sight, began, began + nanos) }
+    }
+
+    was = now
   }
 
   none
+}
+
+// How far into a millisecond's travel the pea is nearest to a point, unless that's at either end.
+// So short a stretch of its path is as good as straight.
+fn nanos_to_nearest(from: Point, to: Point, point: Point) -> Int? {
+  claim if result is some(nanos) { 0 < nanos < nanos_per_ms }
+
+  (east, up) = (to.x - from.x, to.y - from.y)
+  (toward, whole) = ((point.x - from.x) * east + (point.y - from.y) * up, east * east + up * up)
+  if toward <= 0.0 or toward >= whole { return none }
+  (toward / whole * F64(nanos_per_ms)).to_int_clamped(1, nanos_per_ms - 1)
 }
 
 // The moment between these two at which the pea passes the landmark, found by halving.

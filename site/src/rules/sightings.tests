@@ -48,6 +48,22 @@ fn solve(pea: Flight) -> List<(Sight, F64)> {
     }
   }
 
+  for target in Target.all {
+    // The ring rests on top of its target. This is the squared distance from its center, less its
+    // squared radius, as a polynomial in the seconds.
+    radius = target.ring_radius
+    (x, y) = (start.x - target.east, start.y - F64(target.height) - radius)
+    outside = [
+      256.0,
+      -32.0 * velocity.y,
+      velocity.x * velocity.x + velocity.y * velocity.y - 32.0 * y,
+      2.0 * (x * velocity.x + y * velocity.y),
+      x * x + y * y - radius * radius,
+    ]
+
+    if roots(outside, 60.0).first() is some(seconds) { solved.push((:ringed(target), seconds)) }
+  }
+
   for place in Place.all {
     is_toward = place.east * velocity.x > 0.0
     if is_toward {
@@ -60,9 +76,42 @@ fn solve(pea: Flight) -> List<(Sight, F64)> {
   solved
 }
 
+// Where a polynomial changes sign between 0 and `end`, in order. Its highest power comes first. It
+// can only do so once between two roots of its slope.
+fn roots(terms: [F64], end: F64) -> List<F64> {
+  if terms.size == 1 { return [] }
+  slope = List.filled_by(terms.size - 1, i => terms[i] * F64(terms.size - 1 - i))
+  var found = List<F64>(), from = 0.0
+  for to in roots(slope, end) + [end] {
+    if is_positive(terms, from) != is_positive(terms, to) {
+      var low = from, high = to
+      for _ in 0..50 {
+        middle = (low + high) / 2.0
+        if is_positive(terms, middle) == is_positive(terms, to) {
+          high = middle
+        } else {
+          low = middle
+        }
+      }
+
+      found.push(high)
+    }
+
+    from = to
+  }
+
+  found
+}
+
+fn is_positive(terms: [F64], at: F64) -> Bool {
+  var total = 0.0
+  for term in terms { total = total * at + term }
+
+  total > 0.0
+}
+
 fn expect_as_solved(pea: Flight) {
-  seen = along(pea).filter(sighting => sighting.sight is not :ringed(_))
-  solved = solve(pea)
+  (seen, solved) = (along(pea), solve(pea))
   expect seen.map(sighting => sighting.sight) == solved.map(((sight, _)) => sight)
 
   // A moment is rounded up to a whole nanosecond.
@@ -75,6 +124,20 @@ test "every landmark is seen when the formulas say, and only then" (balls: List<
   expect_as_solved(Drop(Stack.of(balls.sorted_by(ball => -ball.weight)), lean).pea())
 }
 
+// These are all the drops in which the pea is in and out of a ring between two whole milliseconds.
+test "a ring that's only grazed still counts" {
+  (balls, lean): (List<Ball>, Lean) = each(
+    ([:pumpkin, :bowling, :ping_pong, :golf, :jacks], -5),
+    ([:jacks, :pumpkin, :bowling, :ping_pong, :golf], -9),
+    ([:marble, :cannonball, :rubber_bands, :golf, :jacks], -2),
+    ([:marble, :yarn, :croquet, :baseball, :jacks], -7),
+    ([:marble, :ping_pong, :rubber_bands, :cannonball, :baseball], -3),
+  )
+
+  expect sights(balls, lean).has(:ringed(:porch))
+  expect_as_solved(Drop(Stack.of(balls), lean).pea())
+}
+
 fn can_ring(stack: Stack, target: Target) -> Bool {
   if Drop(stack, 0).pea().peak().y < F64(target.height) { return false }
   for lean in -most_lean..=most_lean {
@@ -84,16 +147,22 @@ fn can_ring(stack: Stack, target: Target) -> Bool {
   false
 }
 
-// Whether this stack, with any of the spare balls added in their order, can ring the target.
-fn can_build_to_ring(stack: Stack, spare: [Ball], target: Target) -> Bool {
+// This stack, with any of the spare balls added in their order, so that it can ring the target.
+fn built_to_ring(stack: Stack, spare: [Ball], target: Target) -> Stack? {
   for i, ball in spare {
     var taller = copy stack
-    if taller.add(ball) and can_build_to_ring(taller, spare[i + 1..], target) { return true }
+    if taller.add(ball) and built_to_ring(taller, spare[i + 1..], target) is some(built) {
+      return built
+    }
   }
 
-  can_ring(stack, target)
+  if can_ring(stack, target) { stack } else { none }
 }
 
-test "every ring can be won" {
-  for target in Target.all { expect can_build_to_ring(Stack(), chest, target) }
+// Few generated drops come near a ring. These hit each one, and miss it on both sides.
+test "every ring can be won, at just the leans that the formulas say" {
+  for target in Target.all {
+    stack = built_to_ring(Stack(), chest, target) else panic("a ring can't be won")
+    for lean in -most_lean..=most_lean { expect_as_solved(Drop(stack, lean).pea()) }
+  }
 }
