@@ -1,6 +1,7 @@
 // The whole bounce: every collision, from the first touch of the stone until the balls have parted.
 import ./balls { Ball }
 import ./column { Body, Column, closing, energy, most_knocks }
+import ./knock_laws
 
 // The ball at `level` meets whatever is under it. The time is in ticks.
 pub data Collision { time: Int, level: Size, before: Column, after: Column }
@@ -21,6 +22,9 @@ pub type Bounce { pub readonly start: Column, pub readonly collisions: List<Coll
 
 // The column once this many collisions have happened.
 fn column_after(start: Column, collisions: [Collision], count: Size) -> Column {
+  require count <= collisions.size
+  claim never panics
+
   if count == 0 { start } else { collisions[count - 1].after }
 }
 
@@ -29,13 +33,14 @@ spec fn follows_on(start: Column, collisions: [Collision], i: Size) -> Bool {
   wait >= 0 and column_after(start, collisions, i).coasts_to(collisions[i].before, wait)
 }
 
-// The two were closing and were less than a tick apart, and no ball was moved or swapped.
+// The two were closing and were less than a tick apart, no lower pair was, and they were knocked
+// as the laws say.
 spec fn is_real(collision: Collision) -> Bool {
   (before, after, level) = (collision.before.bodies, collision.after.bodies, collision.level)
   level < before.size
     and before[level].gap < closing(before, level)
-    and after.size == before.size
-    and every i, body in before { after[i].ball == body.ball and after[i].gap == body.gap }
+    and (every lower in 0..level { before[lower].gap >= closing(before, lower) })
+    and knock_laws.are_kept(before, after, level)
 }
 
 // Each collision uses up one of these, which is why the bounce ends.

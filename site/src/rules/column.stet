@@ -5,6 +5,7 @@
 // by its speed in each tick.
 import ./balls { Ball, Bounciness }
 import ./impact { Mover }
+import ./knock_laws { momentum }
 
 // The speed at which the stack lands. Every other speed is in proportion to it.
 pub const landing_speed = 10_000
@@ -47,7 +48,9 @@ fn Column.closing_at(self, level: Size) -> Int {
 
 pub fn Column.landing(balls: [Ball]) -> Column {
   claim result.bodies.map(body => body.ball) == balls
-  claim every body in result.bodies { body.speed == -landing_speed }
+  claim every body in result.bodies {
+    body.speed == -landing_speed and body.gap == starting_gap and body.knocks == 0
+  }
 
   Column { bodies: balls.map(ball => Body { ball, gap: starting_gap, speed: -landing_speed }) }
 }
@@ -79,6 +82,9 @@ pub fn Column.next_meeting(self) -> Meeting? {
       and closing(@bodies, next.level) > 0
       and @is_clear_for(next.wait)
       and closing(@bodies, next.level) * (next.wait + 1) > @bodies[next.level].gap
+      and every lower in 0..next.level {
+        closing(@bodies, lower) * (next.wait + 1) <= @bodies[lower].gap
+      }
   }
 
   var soonest: Meeting? = none
@@ -109,22 +115,16 @@ pub fn Column.knocked(self, level: Size) -> Column {
   proved require level < @bodies.size and closing(@bodies, level) > 0
   claim energy(result.bodies) <= energy(@bodies)
   claim result.bodies.size == @bodies.size and closing(result.bodies, level) <= 0
-  claim every i, body in @bodies {
-    result.bodies[i].ball == body.ball
-      and result.bodies[i].gap == body.gap
-      and result.bodies[i].knocks == body.knocks + (if i == level { 1 } else { 0 })
-  }
+  claim knock_laws.are_kept(@bodies, result.bodies, level)
 
   var bodies = copy @bodies
   bodies[level].knocks += 1
   bounciness = bounciness_at(bodies, level)
   top = clump_top(@bodies, level)
   if clump_bottom(@bodies, level) is some(bottom) {
-    lower = clump(bodies[bottom..level])
-    upper = clump(bodies[level..top])
-    (lower_speed, upper_speed) = impact.exchange(lower, upper, bounciness)
-    set_speed(edit bodies, bottom, level, lower_speed)
-    set_speed(edit bodies, level, top, upper_speed)
+    prove weight_of(bodies[bottom..top]) == weight_of(@bodies[bottom..top])
+    exchange_clumps(edit bodies, bottom, level, top, bounciness)
+    proof weigh_those_taking_part(@bodies, level, bottom, top, @bodies.size)
   } else {
     set_speed(edit bodies, level, top, impact.rebound(@bodies[level].speed, bounciness))
   }
@@ -146,6 +146,7 @@ fn clump_top(bodies: [Body], level: Size) -> Size {
   claim level < result <= bodies.size
   claim result == bodies.size or not bodies[result].is_jammed()
   claim every i in level..result { bodies[i].speed == bodies[level].speed }
+  claim every i in level + 1..result { bodies[i].is_jammed() }
 
   var top = level + 1
   while top < bodies.size and bodies[top].is_jammed() { top += 1 }
@@ -162,6 +163,10 @@ fn clump_bottom(bodies: [Body], level: Size) -> Size? {
       and every i in bottom..level { bodies[i].speed == bodies[level - 1].speed }
   } else {
     level == 0 or bodies[level - 1].speed == 0
+  }
+
+  claim every i in 0..level {
+    bodies[i].is_jammed() or (result is some(bottom) and i <= bottom)
   }
 
   var bottom = level
@@ -185,6 +190,55 @@ fn clump(bodies: [Body]) -> Mover {
   Mover { weight: bodies.sum(body => Int(body.ball.weight)), speed: bodies[0].speed }
 }
 
+// Knocks the clump that begins at `level` against the one that ends there.
+fn exchange_clumps(
+  edit bodies: List<Body>,
+  bottom: Size,
+  level: Size,
+  top: Size,
+  bounciness: Bounciness,
+) {
+  proved require bottom < level < top <= bodies.size and closing(bodies, level) > 0
+  proved require every i in bottom..level { bodies[i].speed == bodies[level - 1].speed }
+  proved require every i in level..top { bodies[i].speed == bodies[level].speed }
+  claim bodies.size == old bodies.size
+  claim energy(bodies) <= energy(old bodies)
+  claim (momentum(bodies) - momentum(old bodies)).abs() < weight_of((old bodies)[bottom..top])
+  claim (100 * -closing(bodies, level) - bounciness * closing(old bodies, level)).abs() < 200
+  claim closing(bodies, level) <= 0 and (bounciness > 0 or closing(bodies, level) == 0)
+  claim every i, was in old bodies {
+    speed = bodies[if i < level { level - 1 } else { level }].speed
+    bodies[i] == if bottom <= i < top { Body { ..was, speed } } else { was }
+  }
+
+  (lower, upper) = (clump(bodies[bottom..level]), clump(bodies[level..top]))
+  (lower_speed, upper_speed) = impact.exchange(lower, upper, bounciness)
+  prove weight_of(bodies[bottom..top]) == lower.weight + upper.weight
+  set_speed(edit bodies, bottom, level, lower_speed)
+  prove bodies[level..top] == (old bodies)[level..top]
+  set_speed(edit bodies, level, top, upper_speed)
+}
+
+proof fn weigh_those_taking_part(
+  bodies: [Body],
+  level: Size,
+  bottom: Size,
+  top: Size,
+  count: Size,
+) {
+  require bottom <= top <= bodies.size, count <= bodies.size
+  require every i in 0..bodies.size {
+    knock_laws.takes_part(bodies, level, i) == (bottom <= i < top)
+  }
+
+  claim knock_laws.weight_taking_part(bodies, level, count)
+    == weight_of(bodies[bottom..count.clamp(bottom, top)])
+
+  if count > 0 {
+    weigh_those_taking_part(bodies, level, bottom, top, count - 1)
+  }
+}
+
 // Gives a clump its new speed.
 fn set_speed(edit bodies: List<Body>, from: Size, to: Size, speed: Int) {
   proved require from < to <= bodies.size
@@ -192,6 +246,7 @@ fn set_speed(edit bodies: List<Body>, from: Size, to: Size, speed: Int) {
   spec weight = weight_of((old bodies)[from..to])
   claim energy(bodies) - energy(old bodies)
     == impact.energy(weight, speed) - impact.energy(weight, (old bodies)[from].speed)
+  claim momentum(bodies) - momentum(old bodies) == weight * (speed - (old bodies)[from].speed)
   claim bodies.size == old bodies.size
   claim every i, was in old bodies {
     bodies[i] == if from <= i < to { Body { ..was, speed } } else { was }
@@ -205,6 +260,9 @@ fn set_speed(edit bodies: List<Body>, from: Size, to: Size, speed: Int) {
     invariant energy(bodies) - energy(old bodies)
       == impact.energy(weight_of((old bodies)[from..level]), speed)
         - impact.energy(weight_of((old bodies)[from..level]), (old bodies)[from].speed)
+
+    invariant momentum(bodies) - momentum(old bodies)
+      == weight_of((old bodies)[from..level]) * (speed - (old bodies)[from].speed)
 
     bodies[level].speed = speed
   }

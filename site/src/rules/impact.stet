@@ -11,6 +11,7 @@ pub spec fn energy(weight: Int, speed: Int) -> Int { weight * speed * speed }
 pub fn rebound(speed: Int, bounciness: Bounciness) -> Int {
   require speed < 0
   claim 0 <= result <= -speed
+  claim 100 * result <= -speed * bounciness < 100 * (result + 1)
   claim if bounciness == 0 { result == 0 }
 
   -speed * bounciness / 100
@@ -22,6 +23,11 @@ pub fn exchange(lower: Mover, upper: Mover, bounciness: Bounciness) -> (Int, Int
   require lower.weight > 0, upper.weight > 0, lower.speed > upper.speed
   claim energy(lower.weight, result.0) + energy(upper.weight, result.1)
     <= energy(lower.weight, lower.speed) + energy(upper.weight, upper.speed)
+
+  // Each speed is rounded by less than 1, which is all that these two allow for.
+  claim (lower.weight * (result.0 - lower.speed) + upper.weight * (result.1 - upper.speed)).abs()
+    < lower.weight + upper.weight
+  claim (100 * (result.1 - result.0) - bounciness * (lower.speed - upper.speed)).abs() < 200
   claim result.0 <= result.1
   claim if bounciness == 0 { result.0 == result.1 }
 
@@ -34,6 +40,8 @@ pub fn exchange(lower: Mover, upper: Mover, bounciness: Bounciness) -> (Int, Int
   proof exact_loss(lower, upper, bounciness, lower_scaled, upper_scaled, scale)
   proof rounding_loses(lower.weight, lower_scaled, scale)
   proof rounding_loses(upper.weight, upper_scaled, scale)
+  proof rounding_keeps_momentum(lower, upper, lower_scaled, upper_scaled, scale)
+  proof rounding_keeps_parting(parting, lower.weight + upper.weight, lower_scaled, upper_scaled)
 
   (lower_scaled / scale, upper_scaled / scale)
 }
@@ -72,4 +80,38 @@ proof fn rounding_loses(weight: Int, scaled: Int, scale: Int) {
   rounded = scaled / scale * scale
   product_grows(rounded, rounded, scaled, scaled)
   product_grows(-rounded, -rounded, -scaled, -scaled)
+}
+
+proof fn rounding_keeps_momentum(
+  lower: Mover,
+  upper: Mover,
+  lower_scaled: Int,
+  upper_scaled: Int,
+  scale: Int,
+) {
+  require lower.weight > 0, upper.weight > 0, scale > 0
+  require lower.weight * lower_scaled + upper.weight * upper_scaled
+    == scale * (lower.weight * lower.speed + upper.weight * upper.speed)
+
+  spec change = lower.weight * (lower_scaled / scale - lower.speed)
+    + upper.weight * (upper_scaled / scale - upper.speed)
+  claim change.abs() < lower.weight + upper.weight
+
+  (lower_rest, upper_rest) = (lower_scaled % scale, upper_scaled % scale)
+  prove change * scale == -(lower.weight * lower_rest + upper.weight * upper_rest)
+  prove (lower.weight * lower_rest).abs() < lower.weight * scale
+  prove (upper.weight * upper_rest).abs() < upper.weight * scale
+  prove (change * scale).abs() < (lower.weight + upper.weight) * scale
+}
+
+proof fn rounding_keeps_parting(parting: Int, weight: Int, lower_scaled: Int, upper_scaled: Int) {
+  spec scale = 100 * weight
+
+  require weight > 0, upper_scaled - lower_scaled == weight * parting
+
+  spec error = 100 * (upper_scaled / scale - lower_scaled / scale) - parting
+  claim error.abs() < 200
+
+  prove error * weight == lower_scaled % scale - upper_scaled % scale
+  prove (error * weight).abs() < 200 * weight
 }
