@@ -19,29 +19,69 @@ test "yarn under a cannonball jams, and they both stop" {
   expect final_speeds([:yarn, :cannonball])[..] == [0, 0]
 }
 
+// The models make one lump of balls that have jammed. The lowest lump begins as just the stone.
+data Lump { balls: List<Ball>, knocks: Int = 0 }
+
+fn lumps_of(balls: [Ball]) -> List<Lump> {
+  [Lump { balls: [] }] + balls.map(ball => Lump { balls: [ball] })
+}
+
+fn Lump.weight(self) -> Int { @balls.sum(ball => Int(ball.weight)) }
+
+// Counts a knock under this lump, and returns how lively it is, in percent.
+fn count_knock(edit lumps: List<Lump>, i: Size) -> Int {
+  lumps[i].knocks += 1
+  if lumps[i].knocks == 12 { return 0 }
+  min(lumps[i - 1].balls.last()?.bounciness else 100, lumps[i].balls[0].bounciness)
+}
+
+// Joins this lump to the one under it, if they've jammed.
+fn join_if_jammed(edit lumps: List<Lump>, i: Size) -> Bool {
+  if lumps[i].knocks < 12 { return false }
+  joined = lumps.remove(i)
+  lumps[i - 1].balls.extend(joined.balls)
+  true
+}
+
+fn by_ball<T: Copy>(lumps: [Lump], speeds: [T]) -> List<T> {
+  var each_ball = List<T>()
+  for i, lump in lumps { each_ball.grow_by(lump.balls.size, speeds[i]) }
+
+  each_ball
+}
+
 // A slow model that never asks what comes next. It creeps forward, and bounces whatever overlaps.
 fn creeping_speeds(balls: [Ball]) -> List<F64> {
-  var places = List.filled_by(balls.size, level => F64(level + 1))
-  var speeds = List.filled(balls.size, -1.0)
+  var lumps = lumps_of(balls)
+  var gaps = List.filled(lumps.size, 1.0)
+  var speeds = List.filled_by(lumps.size, i => if i == 0 { 0.0 } else { -1.0 })
   for _ in 0..200_000 {
-    for level, ball in balls {
-      places[level] += speeds[level] * 0.0002
-      if level == 0 {
-        if places[0] < 0.0 and speeds[0] < 0.0 { speeds[0] *= -F64(ball.bounciness) / 100.0 }
-        continue
+    for i in 1..lumps.size { gaps[i] += (speeds[i] - speeds[i - 1]) * 0.0002 }
+
+    var i = 1
+    while i < lumps.size {
+      approach = speeds[i - 1] - speeds[i]
+      if gaps[i] < 0.0 and approach > 0.0 {
+        liveliness = 1.0 + F64(count_knock(edit lumps, i)) / 100.0
+        upper_give = 1.0 / F64(lumps[i].weight())
+        lower_give = if i == 1 { 0.0 } else { 1.0 / F64(lumps[i - 1].weight()) }
+        impulse = liveliness * approach / (upper_give + lower_give)
+        speeds[i] += impulse * upper_give
+        speeds[i - 1] -= impulse * lower_give
       }
 
-      under = balls[level - 1]
-      approach = speeds[level - 1] - speeds[level]
-      if places[level] > places[level - 1] or approach <= 0.0 { continue }
-      liveliness = 1.0 + F64(min(ball.bounciness, under.bounciness)) / 100.0
-      impulse = liveliness * approach / (1.0 / F64(ball.weight) + 1.0 / F64(under.weight))
-      speeds[level] += impulse / F64(ball.weight)
-      speeds[level - 1] -= impulse / F64(under.weight)
+      if join_if_jammed(edit lumps, i) { _ = (gaps.remove(i), speeds.remove(i)) } else { i += 1 }
     }
   }
 
-  speeds
+  by_ball(lumps, speeds)
+}
+
+fn expect_as_crept(balls: [Ball]) {
+  expected = creeping_speeds(balls)
+  for level, speed in final_speeds(balls) {
+    expect (F64(speed) / 10_000.0 - expected[level]).abs() < 0.005
+  }
 }
 
 const rattling_stacks: List<List<Ball>> = [
@@ -52,27 +92,78 @@ const rattling_stacks: List<List<Ball>> = [
 ]
 
 test "stacks that rattle end as the slow model says" {
-  i = each(0..4)
-  expected = creeping_speeds(rattling_stacks[i])
-  for level, speed in final_speeds(rattling_stacks[i]) {
-    expect (F64(speed) / 10_000.0 - expected[level]).abs() < 0.005
+  expect_as_crept(rattling_stacks[each(0..4)])
+}
+
+fn jams(bounce: Bounce) -> Bool { bounce.end().bodies.any(body => body.is_jammed()) }
+
+test "every stack of two balls ends as the slow model says, whether or not it jams" {
+  set_time_limit(2m)
+  var jammed = 0
+  for lower in chest {
+    for upper in chest.filter(ball => ball != lower) {
+      expect_as_crept([lower, upper, :pea])
+      if jams(Bounce.of([lower, upper, :pea])) { jammed += 1 }
+    }
+  }
+
+  expect jammed == 43
+}
+
+// In a taller stack, a rattle can become quicker than any step, and then the size of the step
+// decides what jams first. So this model keeps to the game's ticks and rounding, and has to agree
+// exactly. It returns the time and the level of each knock, and every ball's speed after it.
+fn modeled_knocks(balls: [Ball]) -> List<(Int, Int, List<Int>)> {
+  var lumps = lumps_of(balls), knocks = List<(Int, Int, List<Int>)>(), time = 0
+  var gaps = List.filled(lumps.size, 1_000_000_000)
+  var speeds = List.filled_by(lumps.size, i => if i == 0 { 0 } else { -10_000 })
+  loop {
+    var waits = List<(Int, Size)>()
+    for i in 1..lumps.size {
+      if speeds[i - 1] > speeds[i] { waits.push((gaps[i] / (speeds[i - 1] - speeds[i]), i)) }
+    }
+
+    (wait, hit) = waits.min() else return knocks
+    time += wait
+    for i in 1..lumps.size { gaps[i] += (speeds[i] - speeds[i - 1]) * wait }
+
+    push = (100 + count_knock(edit lumps, hit)) * (speeds[hit - 1] - speeds[hit])
+    (lower, upper) = (lumps[hit - 1].weight(), lumps[hit].weight())
+    if hit == 1 {
+      speeds[hit] = (100 * speeds[hit] + push) / 100
+    } else {
+      whole = 100 * (lower + upper)
+      speeds[hit - 1] = (whole * speeds[hit - 1] - upper * push) / whole
+      speeds[hit] = (whole * speeds[hit] + lower * push) / whole
+    }
+
+    knocks.push((time, lumps[..hit].sum(lump => Int(lump.balls.size)), by_ball(lumps, speeds)))
+    if join_if_jammed(edit lumps, hit) { _ = (gaps.remove(hit), speeds.remove(hit)) }
   }
 }
 
-// Bounces this stack and all that can be built on it, and returns how many there were.
-fn bounce_all_from(stack: Stack) -> Int {
-  expect Bounce.of(stack.with_pea()).end().bodies.all(body => body.speed >= 0)
-  var count = 1
+// Bounces this stack and all that can be built on it. Returns how many there were, and how many
+// of them jammed.
+fn bounce_all_from(stack: Stack) -> (Int, Int) {
+  bounce = Bounce.of(stack.with_pea())
+  expect bounce.end().bodies.all(body => body.speed >= 0)
+  expect modeled_knocks(stack.with_pea()) == bounce.collisions.map(it => {
+    (it.time, Int(it.level), it.after.bodies.map(body => body.speed))
+  })
+
+  var count = 1, jammed = if jams(bounce) { 1 } else { 0 }
   for ball in chest {
     var taller = copy stack
-    if taller.add(ball) { count += bounce_all_from(taller) }
+    if not taller.add(ball) { continue }
+    (more, more_jammed) = bounce_all_from(taller)
+    (count, jammed) = (count + more, jammed + more_jammed)
   }
 
-  count
+  (count, jammed)
 }
 
-// The proofs say nothing of a bounce whose numbers overflow, so this shows that there's none.
-test "every stack that can be built bounces" {
+// The proofs say nothing of a bounce whose numbers overflow, so this also shows that there's none.
+test "every stack that can be built bounces as the model says, knock for knock" {
   set_time_limit(5m)
-  expect bounce_all_from(Stack()) == 1 + 12 + 132 + 1_320 + 11_880 + 95_040
+  expect bounce_all_from(Stack()) == (1 + 12 + 132 + 1_320 + 11_880 + 95_040, 101_320)
 }
