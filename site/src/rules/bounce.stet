@@ -17,6 +17,8 @@ pub type Bounce { pub readonly start: Column, pub readonly collisions: List<Coll
   claim every collision in @collisions {
     energy(collision.after.bodies) <= energy(collision.before.bodies) <= energy(@start.bodies)
   }
+  // The same balls leave as landed, in the same order.
+  claim column_after(@start, @collisions, @collisions.size).balls() == @start.balls()
   // None is left over at the end.
   claim column_after(@start, @collisions, @collisions.size).has_parted()
 
@@ -63,6 +65,7 @@ proof fn one_knock_fewer(was: [Body], now: [Body], level: Size) {
 pub fn Bounce.of(balls: [Ball]) -> Bounce {
   claim terminates
   claim result.start == Column.landing(balls)
+  claim result.start.balls() == balls and result.start.is_landing()
 
   start = Column.landing(balls)
   var collisions = List<Collision>(), now = copy start, time = 0
@@ -72,6 +75,7 @@ pub fn Bounce.of(balls: [Ball]) -> Bounce {
     invariant time == if collisions.is_empty() { 0 } else { collisions[collisions.size - 1].time }
     invariant every i in 0..collisions.size { follows_on(start, collisions, i) }
     invariant every collision in collisions { is_real(collision) }
+    invariant now.balls() == balls
     invariant energy(now.bodies) <= energy(start.bodies)
     invariant every collision in collisions {
       energy(collision.after.bodies) <= energy(collision.before.bodies) <= energy(start.bodies)
@@ -91,4 +95,8 @@ pub fn Bounce.of(balls: [Ball]) -> Bounce {
 pub fn Bounce.after(self, count: Size) -> Column { column_after(@start, @collisions, count) }
 
 // The balls as they leave.
-pub fn Bounce.end(self) -> Column { @after(@collisions.size) }
+pub fn Bounce.end(self) -> Column {
+  claim result == if @collisions.last() is some(last) { last.after } else { @start }
+
+  @after(@collisions.size)
+}

@@ -46,11 +46,17 @@ fn Column.closing_at(self, level: Size) -> Int {
   if level == 0 { -@bodies[0].speed } else { @bodies[level - 1].speed - @bodies[level].speed }
 }
 
-pub fn Column.landing(balls: [Ball]) -> Column {
-  claim result.bodies.map(body => body.ball) == balls
-  claim every body in result.bodies {
+pub spec fn Column.balls(self) -> [Ball] { @bodies.map(body => body.ball) }
+
+// Whether every ball is still falling, and nothing has touched yet.
+pub spec fn Column.is_landing(self) -> Bool {
+  every body in @bodies {
     body.speed == -landing_speed and body.gap == starting_gap and body.knocks == 0
   }
+}
+
+pub fn Column.landing(balls: [Ball]) -> Column {
+  claim result.balls() == balls and result.is_landing()
 
   Column { bodies: balls.map(ball => Body { ball, gap: starting_gap, speed: -landing_speed }) }
 }

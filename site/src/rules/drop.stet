@@ -42,17 +42,31 @@ pub type Drop {
   pub readonly bounce: Bounce,
   pub readonly flights: List<Flight>,
 }
-
-pub fn Drop.new(stack: Stack, lean: Lean) -> Drop {
-  balls = stack.with_pea()
-  bounce = Bounce.of(balls)
-  var flights = List<Flight>()
-  for level, body in bounce.end().bodies {
-    start = stacked_at(balls, level, lean, 0.0)
-    flights.push(Flight(start, velocity(body.speed, lean), body.ball.radius()))
+  // The bounce is of the player's stack, with the pea on top.
+  claim @bounce.start.balls() == @stack.balls + [Ball.pea] and @bounce.start.is_landing()
+  claim @bounce.end().bodies[@stack.balls.size].ball == :pea
+  // Each ball flies off from its place in that stack, at the speed that the bounce left it with.
+  claim @flights.size == @stack.balls.size + 1
+  claim every level, flown in @flights {
+    identical(flown, launch(@stack, level, @lean, @bounce.end().bodies[level].speed))
   }
 
+pub fn Drop.new(stack: Stack, lean: Lean) -> Drop {
+  claim result.stack == stack and result.lean == lean
+
+  bounce = Bounce.of(stack.with_pea())
+  var flights = List<Flight>()
+  for level, body in bounce.end().bodies { flights.push(launch(stack, level, lean, body.speed)) }
+
   Drop { stack, lean, bounce, flights }
+}
+
+// The flight of the ball at this level, if it leaves the bounce at this speed.
+fn launch(stack: Stack, level: Size, lean: Lean, speed: Int) -> Flight {
+  require level <= stack.balls.size
+
+  balls = stack.with_pea()
+  Flight(stacked_at(balls, level, lean, 0.0), velocity(speed, lean), balls[level].radius())
 }
 
 // A speed from the bounce, in feet per second.
@@ -66,7 +80,12 @@ fn velocity(speed: Int, lean: Lean) -> Point {
   Point { x: up.y * slide, y: -up.x * slide }.plus(up, along_line(speed, lean))
 }
 
-pub fn Drop.pea(self) -> Flight { @flights[@flights.size - 1] }
+pub fn Drop.pea(self) -> Flight {
+  spec top = @stack.balls.size
+  claim identical(result, launch(@stack, top, @lean, @bounce.end().bodies[top].speed))
+
+  @flights[@flights.size - 1]
+}
 
 // A speed from the bounce, in miles an hour.
 pub fn Drop.mph(self, speed: Int) -> F64 { along_line(speed, @lean) * 3600.0 / 5280.0 }

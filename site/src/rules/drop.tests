@@ -28,3 +28,37 @@ test "the balls never fly off with more energy than the fall gave them" (
 
   expect gained < 0.0
 }
+
+// The stone only pushes along the stack's line. The stack lands at cos × the fall's speed along
+// that line, so a ball that leaves at k times that has been given a push of (1 + k) × cos.
+test "each ball leaves from its place, with its fall and the push that the bounce gave it" (
+  balls: List<Ball>,
+) {
+  for lean in -24..=24 {
+    drop = Drop(Stack.of(balls), lean)
+    angle = F64(lean) * 3.141592653589793 / 360.0
+    (sin, cos, fall) = (angle.sin(), angle.cos(), F64(384).sqrt())
+    var inches = 0.0
+    for level, body in drop.bounce.end().bodies {
+      flown = drop.flights[level]
+      push = (1.0 + F64(body.speed) / 10_000.0) * cos * fall
+      expect flown.velocity.x.is_near(push * sin, 1e-9)
+      expect flown.velocity.y.is_near(push * cos - fall, 1e-9)
+
+      feet = (inches + body.ball.inches / 2.0) / 12.0
+      expect flown.at(0).x.is_near(feet * sin, 1e-9) and flown.at(0).y.is_near(feet * cos, 1e-9)
+      inches += body.ball.inches
+    }
+  }
+}
+
+test "the pea is never higher than its peak, and is followed until it's on the ground" (
+  balls: List<Ball>,
+  lean: Lean,
+) {
+  pea = Drop(Stack.of(each(balls, balls.sorted_by(ball => -ball.weight))), lean).pea()
+  for time in 0..=pea.duration { expect pea.at(time).y <= pea.peak().y }
+
+  // Its radius is a quarter of a foot, and the ground comes in the next millisecond.
+  expect pea.landing().y >= 0.25 > pea.at_moment((pea.duration + 1) * 1_000_000).y
+}

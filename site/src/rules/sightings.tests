@@ -121,6 +121,7 @@ fn expect_as_solved(pea: Flight) {
 }
 
 test "every landmark is seen when the formulas say, and only then" (balls: List<Ball>, lean: Lean) {
+  expect_as_solved(Drop(Stack.of(balls), lean).pea())
   expect_as_solved(Drop(Stack.of(balls.sorted_by(ball => -ball.weight)), lean).pea())
 }
 
