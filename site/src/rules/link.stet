@@ -13,3 +13,5 @@ pub fn read_stack(text: Str) -> Stack {
 }
 
 pub fn read_lean(text: Str) -> Lean? { Lean.of(try text.to_int()) }
+
+pub proof fn lean_reads_back(lean: Lean) { claim read_lean("{lean}") == some(lean) }

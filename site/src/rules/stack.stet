@@ -14,10 +14,38 @@ pub type Stack { pub readonly balls: List<Ball> }
 
 pub fn Stack.new() -> Stack { Stack { balls: [] } }
 
+// The chest's balls in this list, each where it first appears.
+pub spec fn first_of_each(balls: [Ball]) -> [Ball] {
+  last = balls.last() else return []
+  earlier = balls[..balls.size - 1]
+  if last == :pea or earlier.has(last) {
+    first_of_each(earlier)
+  } else {
+    first_of_each(earlier) + [last]
+  }
+}
+
 // Stacks these from the bottom up, and leaves out any that `add` refuses.
 pub fn Stack.of(balls: [Ball]) -> Stack {
+  claim result.balls == first_of_each(balls)[..min(first_of_each(balls).size, 5)]
+
+  // A list that keeps the rules comes through as it is, so rebuilding a stack never spoils it.
+  claim if balls.size <= 5 and not balls.has(:pea) and balls.all_distinct(ball => ball) {
+    result.balls == balls
+  }
+
   var stack = Stack()
-  for ball in balls { _ = stack.add(ball) }
+  for i, ball in balls {
+    invariant stack.balls == first_of_each(balls[..i])[..min(first_of_each(balls[..i]).size, 5)]
+    invariant stack.balls.size == 5
+      or every done in balls[..i] { done == :pea or stack.balls.has(done) }
+    invariant every stacked in stack.balls { balls[..i].has(stacked) }
+    invariant if balls.size <= 5 and not balls.has(:pea) and balls.all_distinct(it => it) {
+      stack.balls == balls[..i]
+    }
+
+    _ = stack.add(ball)
+  }
 
   stack
 }
@@ -40,6 +68,7 @@ pub fn Stack.add(edit self, ball: Ball) -> Bool {
 // Puts a ball back in the chest, and leaves the others in their order.
 pub fn Stack.remove(edit self, ball: Ball) {
   claim not @balls.has(ball)
+  claim @balls == (old @balls).filter(other => other != ball)
 
   if @balls.find(ball) is some(level) { _ = @balls.remove(level) }
 }
