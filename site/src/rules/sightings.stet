@@ -12,7 +12,7 @@ const all_sights: List<Sight> = Target.all.map(target => Sight.rose_past(target)
 pub data Sighting { sight: Sight, moment: Size }
 
 // Whether a pea at this point has passed the landmark.
-fn Sight.is_passed_at(self, pea: Point) -> Bool {
+pub fn Sight.is_passed_at(self, pea: Point) -> Bool {
   match self {
     :rose_past(target) => pea.y >= F64(target.height)
     :ringed(target) => pea.distance_to(target.ring()) <= target.ring_radius

@@ -24,6 +24,9 @@ pub type Tale {
   }
   // They're in the order that it passed them.
   claim every i in 1..@lines.size { @lines[i - 1].sighting.moment <= @lines[i].sighting.moment }
+  // She leaves none out, and tells none twice.
+  claim sightings.leaves_none_out(@pea, @lines.map(line => line.sighting))
+  claim sightings.repeats_none(@lines.map(line => line.sighting))
 
 spec fn is_no_boast(sight: Sight, pea: Point) -> Bool {
   match sight {
@@ -46,6 +49,16 @@ pub fn Tale.of(drop: Drop) -> Tale {
 
 // What she has said by this many milliseconds into the flight. She never gets ahead of the pea.
 pub fn Tale.told_by(self, time: Size) -> List<Line> {
+  claim result == @lines.filter(line => line.sighting.moment <= time * nanos_per_ms)
+  claim if time >= @pea.duration { result == @lines }
+
+  // Nor does she fall behind. If the pea is past a landmark, she has told it.
+  claim every sight: Sight {
+    if time <= @pea.duration and sight.is_passed_at(@pea.at(time)) {
+      any line in result { line.sighting.sight == sight }
+    }
+  }
+
   claim every line in result {
     line.sighting.moment <= time * nanos_per_ms and really_happened(@pea, line.sighting)
   }
