@@ -113,8 +113,8 @@ fn show(played: Drop, next: Scene) {
 // Ends a drop that's under way. One that's cut short counts just as if it had been watched.
 pub fn finish() {
   if not @scene.is_under_way() { return }
-  played = @latest else return
+  report = @tale else return
   @scene = :landed
-  prizes.judge(played, @ringed)
-  lookout.glide_to(camera.framing(played.pea().reach(played.pea().duration)))
+  prizes.judge(report)
+  lookout.glide_to(camera.framing(report.pea.reach(report.pea.duration)))
 }

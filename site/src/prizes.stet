@@ -2,9 +2,9 @@
 import storage
 import widgets/toasts
 
-import ./rules/drop { Drop }
 import ./rules/landmarks { Target }
 import ./rules/record { Record }
+import ./rules/tale { Tale }
 
 live saved = storage.slot("record", Record {})
 pub live record = @saved.value
@@ -12,12 +12,12 @@ pub live record = @saved.value
 // Whether the drop that was judged last beat the record.
 pub var is_new_record = false
 
-pub fn judge(drop: Drop, ringed: [Target]) {
+pub fn judge(tale: Tale) {
   before = copy @record
-  @saved.change(it => it.add(drop, ringed))
+  @saved.change(it => it.add(tale))
   @is_new_record = @record.feet > before.feet
-  for target in ringed {
-    if not before.ribbons.has(target) {
+  for target in Target.all {
+    if tale.tells(:ringed(target)) and not before.ribbons.has(target) {
       toasts.show("A blue ribbon for the {target.label.lower_ascii()}!", kind: :success)
     }
   }

@@ -46,6 +46,16 @@ test "drops that are in the air in two tabs at once both count" {
   expect score(first) == "Record: 5,535 ft, 10 cleared · 1 ribbon" and score(second) == score(first)
 }
 
+test "a drop that's over as soon as it's let go is the one that counts" {
+  tab = open_tab("/")
+  tab.set_reduced_motion(true)
+  press_drop(tab)
+  build_the_best(tab)
+  tab.type("Lean", "10")
+  press_drop(tab)
+  expect score(tab) == "Record: 5,535 ft, 10 cleared · 1 ribbon"
+}
+
 test "the last ribbon is celebrated" {
   tab = open_tab("/")
   others = Target.all.filter(target => target != :clouds).map(target => "\"{target.name}\"")

@@ -56,7 +56,11 @@ pub fn Flight.reach(self, ms: Size) -> Point {
 }
 
 // A distance as it's reported. It's rounded down, so the pea never seems to reach what it didn't.
-pub fn whole_feet(feet: F64) -> Int { feet.abs().floor().to_int_clamped() }
+pub fn whole_feet(feet: F64) -> Int {
+  claim if feet.abs() < 1e15 { F64(result) <= feet.abs() < F64(result) + 1.0 }
+
+  feet.abs().floor().to_int_clamped()
+}
 
 test "a ball thrown up at 64 feet a second rises 64 feet, and is back in four seconds" {
   flight = Flight(Point { x: 0.0, y: 1.0 }, Point { x: -5.0, y: 64.0 }, 1.0)

@@ -2,9 +2,11 @@
 import json { Json }
 
 import ./balls { Ball }
-import ./drop { Drop, Lean }
+import ./drop { Lean }
 import ./flight { whole_feet }
 import ./landmarks { Target }
+import ./sightings { ever_passes, really_happened }
+import ./tale { Tale }
 
 // The tallest bounce, what made it, and the targets whose rings have been flown through.
 pub data Record is Json {
@@ -18,14 +20,47 @@ pub fn Record.has_cleared(self, target: Target) -> Bool { @feet >= target.height
 pub fn Record.cleared_count(self) -> Int { Target.all.count(target => @has_cleared(target)) }
 pub fn Record.ribbon_count(self) -> Int { Target.all.count(target => @ribbons.has(target)) }
 
-pub fn Record.add(edit self, drop: Drop, ringed: [Target]) {
-  // A poor drop never costs the player anything, and a ribbon is given only for its ring.
-  claim @feet >= old @feet
-  claim every target: Target {
-    @ribbons.has(target) == ((old @ribbons).has(target) or ringed.has(target))
+// Counts the drop that this tale is of.
+pub fn Record.add(edit self, tale: Tale) {
+  spec pea = tale.pea
+
+  // The record is the tallest bounce so far, with the stack and the lean that first made it.
+  claim @feet == max(old @feet, whole_feet(pea.peak().y))
+  claim if @feet > old @feet {
+    @balls == tale.played.stack.balls and @lean == tale.played.lean
+  } else {
+    @balls == old @balls and @lean == old @lean
   }
 
-  feet = whole_feet(drop.pea().peak().y)
-  if feet > @feet { (@feet, @balls, @lean) = (feet, drop.stack.balls, drop.lean) }
-  @ribbons = Target.all.filter(target => @ribbons.has(target) or ringed.has(target))
+  // It's never raised to a height that the pea didn't reach.
+  claim if @feet > old @feet and 0.0 <= pea.peak().y < 1e15 {
+    any time in 0..=pea.duration { F64(@feet) <= pea.at(time).y }
+  }
+
+  // No ribbon is lost or withheld, and one is given only for a ring that the pea was really in.
+  claim every target: Target {
+    if (old @ribbons).has(target) or ever_passes(pea, :ringed(target)) { @ribbons.has(target) }
+  }
+
+  claim every target in @ribbons {
+    (old @ribbons).has(target) or any line in tale.lines {
+      line.sighting.sight == :ringed(target) and really_happened(pea, line.sighting)
+    }
+  }
+
+  claim every target: Target {
+    @ribbons.has(target) == ((old @ribbons).has(target) or tale.tells(:ringed(target)))
+  }
+
+  prove identical(pea.peak(), pea.at(min(pea.peak_time(), pea.duration)))
+  prove every target: Target {
+    if ever_passes(pea, :ringed(target)) { tale.tells(:ringed(target)) }
+  }
+
+  feet = whole_feet(tale.pea.peak().y)
+  if feet > @feet {
+    (@feet, @balls, @lean) = (feet, tale.played.stack.balls, tale.played.lean)
+  }
+
+  @ribbons = Target.all.filter(target => @ribbons.has(target) or tale.tells(:ringed(target)))
 }

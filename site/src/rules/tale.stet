@@ -7,12 +7,14 @@ import ./wording { Voice }
 pub data Line { sighting: Sighting, text: Text }
 
 pub type Tale {
+  pub readonly played: Drop,
   pub readonly pea: Flight,
   pub readonly opening: Text,
   pub readonly lines: List<Line>,
   pub readonly ending: Text,
   voice: Voice,
 }
+  claim identical(@pea, @played.pea())
   // Each line is the sentence for a landmark that the pea really passed.
   claim every line in @lines {
     really_happened(@pea, line.sighting)
@@ -37,14 +39,21 @@ spec fn is_no_boast(sight: Sight, pea: Point) -> Bool {
 }
 
 pub fn Tale.of(drop: Drop) -> Tale {
-  claim identical(result.pea, drop.pea())
+  claim identical(result.played, drop) and identical(result.pea, drop.pea())
   claim result.lines.map(line => line.sighting) == sightings.along(drop.pea())
 
   pea = drop.pea()
   voice: Voice = if whole_feet(pea.peak().y) % 2 == 0 { :dry } else { :grand }
   lines = sightings.along(pea)
     .map(sighting => Line { sighting, text: wording.sentence(sighting.sight, voice) })
-  Tale { pea, opening: opening(drop), ending: ending(pea, lines.is_empty()), lines, voice }
+  Tale {
+    played: drop,
+    pea,
+    opening: opening(drop),
+    ending: ending(pea, lines.is_empty()),
+    lines,
+    voice,
+  }
 }
 
 // What she has said by this many milliseconds into the flight. She never gets ahead of the pea.
@@ -67,6 +76,8 @@ pub fn Tale.told_by(self, time: Size) -> List<Line> {
 
   @lines.filter(line => line.sighting.moment.ceil_div(nanos_per_ms) <= time)
 }
+
+pub fn Tale.tells(self, sight: Sight) -> Bool { @lines.any(line => line.sighting.sight == sight) }
 
 fn opening(drop: Drop) -> Text {
   if drop.stack.balls.is_empty() { return "I once saw a pea dropped all by its lonesome." }
