@@ -3,12 +3,16 @@ import widgets/dialog
 import widgets/toasts
 import widgets/tooltips
 
+import ./prizes
 import ./views/bench
 import ./views/controls { Controls }
 import ./views/masthead { Masthead }
 import ./views/stage { Stage }
 import ./views/storyteller { Storyteller }
 import ./views/targets { Targets }
+
+// Forgetting the record can't be undone, so no handler does it without a yes.
+claim before prizes.forget() { dialog.confirm returned true }
 
 view Page() {
   <div class="light poster">
