@@ -73,6 +73,8 @@ pub fn Bounce.of(balls: [Ball]) -> Bounce {
     decreases knocks_left(now.bodies)
     invariant identical(now, column_after(start, collisions, collisions.size))
     invariant time == if collisions.is_empty() { 0 } else { collisions[collisions.size - 1].time }
+
+    // Each collision so far came by coasting from the one before, which is the time order.
     invariant every i in 0..collisions.size { follows_on(start, collisions, i) }
     invariant every collision in collisions { is_real(collision) }
     invariant now.balls() == balls

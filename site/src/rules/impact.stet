@@ -98,10 +98,11 @@ proof fn rounding_keeps_momentum(
   claim change.abs() < lower.weight + upper.weight
 
   (lower_rest, upper_rest) = (lower_scaled % scale, upper_scaled % scale)
+
+  // What the two divisions drop is all of the change, and each drops less than its divisor.
   prove change * scale == -(lower.weight * lower_rest + upper.weight * upper_rest)
   prove (lower.weight * lower_rest).abs() < lower.weight * scale
-  prove (upper.weight * upper_rest).abs() < upper.weight * scale
-  prove (change * scale).abs() < (lower.weight + upper.weight) * scale
+    and (upper.weight * upper_rest).abs() < upper.weight * scale
 }
 
 proof fn rounding_keeps_parting(parting: Int, weight: Int, lower_scaled: Int, upper_scaled: Int) {
@@ -112,6 +113,6 @@ proof fn rounding_keeps_parting(parting: Int, weight: Int, lower_scaled: Int, up
   spec error = 100 * (upper_scaled / scale - lower_scaled / scale) - parting
   claim error.abs() < 200
 
+  // The error is just what the two divisions drop.
   prove error * weight == lower_scaled % scale - upper_scaled % scale
-  prove (error * weight).abs() < 200 * weight
 }

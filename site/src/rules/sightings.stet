@@ -46,8 +46,6 @@ pub spec fn leaves_none_out(pea: Flight, seen: [Sighting]) -> Bool {
 
 pub spec fn repeats_none(seen: [Sighting]) -> Bool { seen.all_distinct(sighting => sighting.sight) }
 
-proof fn is_listed(sight: Sight) { claim all_sights.has(sight) }
-
 // Everything that the pea passed, in the order that it first did.
 pub fn along(pea: Flight) -> List<Sighting> {
   claim every sighting in result { really_happened(pea, sighting) }
@@ -55,7 +53,7 @@ pub fn along(pea: Flight) -> List<Sighting> {
   claim leaves_none_out(pea, result)
   claim repeats_none(result)
 
-  prove every sight: Sight { all_sights.has(sight) } by { is_listed(sight) }
+  prove every sight: Sight { all_sights.has(sight) }
   var seen = List<Sighting>()
   for i, sight in all_sights {
     invariant repeats_none(seen)

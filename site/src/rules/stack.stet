@@ -39,10 +39,6 @@ pub fn Stack.of(balls: [Ball]) -> Stack {
     invariant stack.balls == first_of_each(balls[..i])[..min(first_of_each(balls[..i]).size, 5)]
     invariant stack.balls.size == 5
       or every done in balls[..i] { done == :pea or stack.balls.has(done) }
-    invariant every stacked in stack.balls { balls[..i].has(stacked) }
-    invariant if balls.size <= 5 and not balls.has(:pea) and balls.all_distinct(it => it) {
-      stack.balls == balls[..i]
-    }
 
     _ = stack.add(ball)
   }
