@@ -22,29 +22,44 @@ The rules are in site/src/rules. The drawings are in art/, the rest of the marku
 
 **Collisions are handled in time order** (column.stet, bounce.stet).
 - Proved: each collision of a bounce is reached by coasting forward from the one before, with no ball passing into another or into the millstone. The two that collide were closing, and less than one tick from touching. The bounce always ends, and no collision is left over.
-- Only tested: that no number overflows, which is checked for all 108,385 stacks that can be built, and that some rattling stacks end as a slow, separate simulation says.
+- Where that stops: time is in whole ticks, 100,000 of which pass before the first knock. Within one tick, it's the lower collision that's proved to come first.
+- Only tested: that no number overflows, which is checked for all 108,385 stacks that can be built.
 
-**No collision creates energy** (impact.stet, column.stet, bounce.stet).
+**No collision creates energy** (impact.stet, knock_laws.stet, column.stet, bounce.stet).
 - Proved: the balls' energy after each collision is at most what it was before, and never more than they landed with. The bounce is in whole numbers, so that's exact, rounding included.
-- Only tested: that momentum is kept, that a knock is as lively as it should be, and that turning the bounce into leaning flights adds no energy.
+- Proved: a knock changes the speed of no ball but the two that meet and any that are jammed to them. The two part as lively as the duller one, or jam at their twelfth knock, and momentum is kept unless they're against the millstone. Those allow for rounding each speed by less than a ten-thousandth of the landing speed.
+- Only tested: every stack bounces, knock for knock, as a separate model with the same ticks and rounding says. Every stack of two balls, and four taller ones, also end as a slow simulation with no rounding says, and 43 of those stacks jam.
+
+**A drop is of the player's stack** (drop.stet, flight.stet).
+- Proved: the bounce begins with that stack falling and the pea on top, and ends with the same balls in the same order. Each ball's flight is worked out from its own place in the stack and the speed that this bounce left it with, and the flight that's told and scored is the pea's.
+- Only tested: the working out itself, which is in floats. That's where a ball starts, its speed in feet per second at each lean, that leaning adds no energy, and that the flight is the right parabola, with the right peak and end.
 
 **Each ball appears only once** (stack.stet).
 - Proved: no stack has a ball twice or more than five balls, whether it came from the chest, a link or a saved record. A ball from the chest is refused only if it's already there or the stack is full.
+- Proved: a stack that's built from a list, as it is for a link, the record or a reordering, has the list's first five different balls in their order, leaving out any pea. Putting a ball back leaves the rest in order.
+- Only tested: that a link's text reads back as its stack, which is checked for every stack.
 
 **The storyteller mentions only landmarks that the pea passed, in order** (sightings.stet, tale.stet).
-- Proved: each landmark line of a tale is the sentence for something that the pea's flight had reached at that millisecond, and at none before. The lines are in that order, and the part that's told by a given moment has nothing from later. None of the listed sights that it reached is left out.
-- Only tested: that each sentence names its own landmark and no other, that her opening and ending name none, that the list has every landmark, and that the flight is the right parabola.
+- Proved: each landmark line of a tale is the sentence for something that the pea's flight had reached at that nanosecond. It hadn't a nanosecond earlier, nor at any whole millisecond before. The lines are in the order of those moments, and none is told twice.
+- Proved: no landmark that the pea had reached at a whole millisecond is left out. The part that's told by a given moment is exactly the lines up to that moment.
+- Where that stops: the claims and the code share one formula for the flight and one test for being inside a ring, and the claims don't look at every moment between two milliseconds.
+- Only tested: that the heights, the places and the rings are passed when algebra says and in its order, even by a pea that's in and out of a ring within a millisecond. Also that each sentence names its own landmark and no other, that her opening and ending name none, and the figures in her ending.
 
-It's also proved that adding a drop to the record never lowers it or takes a ribbon away. All that the page draws is only tested, as is the fact that every ring can be won. No test listens to the sound.
+**The record is what the pea earned** (record.stet, app.stet).
+- Proved: counting a drop makes the record the greater of what it was and the pea's peak in whole feet, and keeps the stack and the lean that first got there. If the peak is above the ground, which is only tested, a raised record is a height that the flight really reached.
+- Proved: counting a drop never takes a ribbon away, and gives one for just the rings in its tale. The page calls `prizes.forget` only after the player has said yes, though proofs about a page's handlers are experimental.
+- Only tested: that the page counts each drop and saves the result. A saved record that's edited by hand is believed.
+
+All that the page draws is only tested, as is the fact that every ring can be won. No test listens to the sound.
 
 ## Where the brief is silent
 
 - The pea is always on top, and isn't one of the five.
 - The stack falls six feet, and there's no air resistance.
 - The millstone tips to face the stack, so every collision is along the stack's line. Gravity is left out while the balls are knocking. Of two collisions in the same tick, the lower comes first.
-- A knock is as lively as the duller of its two balls. A light ball under a heavy one could rattle forever, so two things jam together at their twelfth knock.
+- A knock is as lively as the duller of its two balls. A light ball under a heavy one could rattle forever, so two things jam together at their twelfth knock. Most tall stacks jam. In a few, the rattle gets quicker than a tick, and then a finer clock would give another bounce.
 - Once the stack has parted, nothing collides again. The balls pass in front of the scenery and of each other, and stay where they land. The spent ones are drawn spilling aside, which is only for show.
-- The pea passes a target when its center gets as high, and a place on the ground when it gets as far. Each is told once, and not again on the way down.
+- The pea passes a target when its center gets as high, and a place on the ground when it gets as far. It wins a ring when its center is inside, however briefly. Each is told once, and not again on the way down.
 - A drop that's skipped or interrupted still counts. With reduced motion, every drop is skipped.
 
 ## Stet's parts

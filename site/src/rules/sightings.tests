@@ -22,7 +22,7 @@ test "two landmarks in the same millisecond are in the order that they were pass
 }
 
 // No drop has two closer together than these, which are 678 nanoseconds apart.
-test "two landmarks in the same microsecond are told apart" {
+test "two landmarks less than a microsecond apart get their own moments" {
   seen = along(Drop(Stack.of([:golf, :pumpkin, :rubber_bands, :basketball, :croquet]), 8).pea())
   expect seen.filter(it => it.moment / nanos_per_ms == 1_398) == [
     Sighting { sight: :rose_past(:windmill), moment: 1_398_627_597 },
