@@ -74,7 +74,14 @@ pub fn Tale.told_by(self, time: Size) -> List<Line> {
 
   claim every i in 1..result.size { result[i - 1].sighting.moment <= result[i].sighting.moment }
 
-  @lines.filter(line => line.sighting.moment.ceil_div(nanos_per_ms) <= time)
+  // Any two lines are in order, so those that are left after filtering are too.
+  prove every later in 0..@lines.size {
+    every earlier in 0..later {
+      @lines[earlier].sighting.moment <= @lines[later].sighting.moment
+    }
+  }
+
+  @lines.filter(line => line.sighting.moment <= min(time, @pea.duration) * nanos_per_ms)
 }
 
 pub fn Tale.tells(self, sight: Sight) -> Bool { @lines.any(line => line.sighting.sight == sight) }
