@@ -1,5 +1,7 @@
 import ./flight { whole_feet }
 
+fn height_of(balls: [Ball]) -> Int { whole_feet(Drop(Stack.of(balls), 0).pea().peak().y) }
+
 // By hand, it starts 35 inches up and rises 6 × 2.5165² feet.
 test "an upright stack sends the pea straight up" {
   pea = Drop(Stack.of([:basketball, :baseball]), 0).pea()
@@ -13,6 +15,12 @@ test "a lean trades height for distance, and is the same both ways" {
   expect whole_feet(east.peak().y) == 37 and east.landing().x.is_near(35.93, 0.01)
   expect west.landing().x == -east.landing().x
   expect lean_text(20) == "10.0° east" and lean_text(-5) == "2.5° west"
+}
+
+// The heights here were worked out to 150 digits, with no clock.
+test "the knocks of a very quick rattle are still taken in time order" {
+  expect height_of([:yarn, :jacks, :rubber_bands]) == 13
+  expect height_of([:yarn, :jacks, :rubber_bands, :croquet, :marble]) == 266
 }
 
 test "the balls never fly off with more energy than the fall gave them" (
