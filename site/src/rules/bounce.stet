@@ -35,12 +35,12 @@ spec fn follows_on(start: Column, collisions: [Collision], i: Size) -> Bool {
   wait >= 0 and column_after(start, collisions, i).coasts_to(collisions[i].before, wait)
 }
 
-// The two were closing and were less than a tick apart, no lower pair was, and they were knocked
-// as the laws say.
+// The two were closing and were touching, no lower pair was, and they were knocked as the laws say.
 spec fn is_real(collision: Collision) -> Bool {
   (before, after, level) = (collision.before.bodies, collision.after.bodies, collision.level)
   level < before.size
-    and before[level].gap < closing(before, level)
+    and before[level].gap == 0
+    and closing(before, level) > 0
     and (every lower in 0..level { before[lower].gap >= closing(before, lower) })
     and knock_laws.are_kept(before, after, level)
 }
