@@ -21,14 +21,13 @@ It's HTML and SVG, written in Stet, whose pages are experimental. It has only be
 The rules are in site/src/rules. The drawings are in art/, the rest of the markup is in views/, and the state is in the files beside those folders.
 
 **Collisions are handled in time order** (column.stet, bounce.stet).
-- Proved: each collision of a bounce is reached by coasting forward from the one before, with no ball passing into another or into the millstone. The two that collide were closing, and less than one tick from touching. The bounce always ends, and no collision is left over.
-- Where that stops: time is in whole ticks, 100,000 of which pass before the first knock. Within one tick, it's the lower collision that's proved to come first.
-- Only tested: that no number overflows, which is checked for all 108,385 stacks that can be built.
+- Proved: each collision of a bounce is reached by coasting forward from the one before, with no ball passing into another or into the millstone. The two that collide were closing, and exactly touching. Time is never rounded, however quick a rattle gets. The bounce always ends, and no collision is left over.
+- Only tested: that no speed overflows, which is checked for all 108,385 stacks that can be built.
 
 **No collision creates energy** (impact.stet, knock_laws.stet, column.stet, bounce.stet).
 - Proved: the balls' energy after each collision is at most what it was before, and never more than they landed with. The bounce is in whole numbers, so that's exact, rounding included.
 - Proved: a knock changes the speed of no ball but the two that meet and any that are jammed to them. The two part as lively as the duller one, or jam at their twelfth knock, and momentum is kept unless they're against the millstone. Those allow for rounding each speed by less than a ten-thousandth of the landing speed.
-- Only tested: every stack bounces, knock for knock, as a separate model with the same ticks and rounding says. Every stack of two balls, and four taller ones, also end as a slow simulation with no rounding says, and 43 of those stacks jam.
+- Only tested: every stack bounces, knock for knock, as a separate model with the same rounding of speeds says. Every stack of two balls, and four taller ones, also end as a slow simulation with no rounding says, and 43 of those stacks jam.
 
 **A drop is of the player's stack** (drop.stet, flight.stet).
 - Proved: the bounce begins with that stack falling and the pea on top, and ends with the same balls in the same order. Each ball's flight is worked out from its own place in the stack and the speed that this bounce left it with, and the flight that's told and scored is the pea's.
@@ -56,8 +55,8 @@ All that the page draws is only tested, as is the fact that every ring can be wo
 
 - The pea is always on top, and isn't one of the five.
 - The stack falls six feet, and there's no air resistance.
-- The millstone tips to face the stack, so every collision is along the stack's line. Gravity is left out while the balls are knocking. Of two collisions in the same tick, the lower comes first.
-- A knock is as lively as the duller of its two balls. A light ball under a heavy one could rattle forever, so two things jam together at their twelfth knock. Most tall stacks jam. In a few, the rattle gets quicker than a tick, and then a finer clock would give another bounce.
+- The millstone tips to face the stack, so every collision is along the stack's line. Gravity is left out while the balls are knocking. Of two collisions at the very same moment, the lower comes first.
+- A knock is as lively as the duller of its two balls. A light ball under a heavy one could rattle forever, so two things jam together at their twelfth knock. Most tall stacks jam.
 - Once the stack has parted, nothing collides again. The balls pass in front of the scenery and of each other, and stay where they land. The spent ones are drawn spilling aside, which is only for show.
 - The pea passes a target when its center gets as high, and a place on the ground when it gets as far. It wins a ring when its center is inside, however briefly. Each is told once, and not again on the way down.
 - A drop that's skipped or interrupted still counts. With reduced motion, every drop is skipped.

@@ -1,10 +1,10 @@
 // The whole bounce: every collision, from the first touch of the stone until the balls have parted.
 import ./balls { Ball }
-import ./column { Body, Column, closing, energy, most_knocks }
+import ./column { Body, Column, Wait, closing, energy, most_knocks }
 import ./knock_laws
 
-// The ball at `level` meets whatever is under it. The time is in ticks.
-pub data Collision { time: Int, level: Size, before: Column, after: Column }
+// The ball at `level` meets whatever is under it. The wait is since the collision before.
+pub data Collision { wait: Wait, level: Size, before: Column, after: Column }
 
 pub fn Collision.ball(self) -> Ball { @before.bodies[@level].ball }
 
@@ -31,18 +31,19 @@ fn column_after(start: Column, collisions: [Collision], count: Size) -> Column {
 }
 
 spec fn follows_on(start: Column, collisions: [Collision], i: Size) -> Bool {
-  wait = collisions[i].time - (if i == 0 { 0 } else { collisions[i - 1].time })
-  wait >= 0 and column_after(start, collisions, i).coasts_to(collisions[i].before, wait)
+  (earlier, wait) = (column_after(start, collisions, i), collisions[i].wait)
+  wait.distance.value() >= 0 and wait.speed > 0 and earlier.coasts_to(collisions[i].before, wait)
 }
 
 // The two were closing and were touching, no lower pair was, and they were knocked as the laws say.
 spec fn is_real(collision: Collision) -> Bool {
   (before, after, level) = (collision.before.bodies, collision.after.bodies, collision.level)
   level < before.size
-    and before[level].gap == 0
+    and before[level].gap.value() == 0
     and closing(before, level) > 0
-    and (every lower in 0..level { before[lower].gap >= closing(before, lower) })
+    and (every lower in 0..level { before[lower].gap.value() > 0 or closing(before, lower) <= 0 })
     and knock_laws.are_kept(before, after, level)
+    and collision.after.hair == collision.before.hair
 }
 
 // Each collision uses up one of these, which is why the bounce ends.
@@ -68,11 +69,10 @@ pub fn Bounce.of(balls: [Ball]) -> Bounce {
   claim result.start.balls() == balls and result.start.is_landing()
 
   start = Column.landing(balls)
-  var collisions = List<Collision>(), now = copy start, time = 0
+  var collisions = List<Collision>(), now = copy start
   while now.next_meeting() is some(meeting) {
     decreases knocks_left(now.bodies)
     invariant identical(now, column_after(start, collisions, collisions.size))
-    invariant time == if collisions.is_empty() { 0 } else { collisions[collisions.size - 1].time }
 
     // Each collision so far came by coasting from the one before, which is the time order.
     invariant every i in 0..collisions.size { follows_on(start, collisions, i) }
@@ -83,11 +83,10 @@ pub fn Bounce.of(balls: [Ball]) -> Bounce {
       energy(collision.after.bodies) <= energy(collision.before.bodies) <= energy(start.bodies)
     }
 
-    time += meeting.wait
     before = now.coasted(meeting.wait)
     after = before.knocked(meeting.level)
     proof one_knock_fewer(now.bodies, after.bodies, meeting.level)
-    collisions.push(Collision { time, level: meeting.level, before, after })
+    collisions.push(Collision { wait: meeting.wait, level: meeting.level, before, after })
     now = after
   }
 

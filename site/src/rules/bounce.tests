@@ -1,8 +1,18 @@
+import big { Integer }
+
 import ./balls { chest }
 import ./stack { Stack, most_balls }
 
 fn final_speeds(balls: [Ball]) -> List<Int> {
   Bounce.of(balls).end().bodies.map(body => body.speed)
+}
+
+// The time before each collision, where it takes 1 to fall the first gap.
+fn waits(bounce: Bounce) -> List<F64> {
+  List.filled_by(bounce.collisions.size, i => {
+    wait = bounce.collisions[i].wait
+    bounce.after(i).in_hairs(wait.distance) * F64(column.landing_speed) / F64(wait.speed)
+  })
 }
 
 test "a pea by itself loses a little" { expect final_speeds([:pea]) == [9_600] }
@@ -11,7 +21,7 @@ test "a pea by itself loses a little" { expect final_speeds([:pea]) == [9_600] }
 test "the speed passes upward, one ball at a time" {
   bounce = Bounce.of([:basketball, :baseball, :pea])
   expect bounce.collisions.map(collision => Int(collision.level)) == [0, 1, 2]
-  expect bounce.collisions.map(collision => collision.time) == [100_000, 155_555, 199_543]
+  expect waits(bounce).map(wait => wait.to_fixed(5)) == ["1.00000", "0.55556", "0.43989"]
   expect bounce.collisions.map(it => it.after.bodies[it.level].speed) == [8_000, 12_733, 25_165]
 }
 
@@ -110,22 +120,27 @@ test "every stack of two balls ends as the slow model says, whether or not it ja
   expect jammed == 43
 }
 
-// In a taller stack, a rattle can become quicker than any step, and then the size of the step
-// decides what jams first. So this model keeps to the game's ticks and rounding, and has to agree
-// exactly. It returns the time and the level of each knock, and every ball's speed after it.
-fn modeled_knocks(balls: [Ball]) -> List<(Int, Int, List<Int>)> {
-  var lumps = lumps_of(balls), knocks = List<(Int, Int, List<Int>)>(), time = 0
-  var gaps = List.filled(lumps.size, 1_000_000_000)
+// In a taller stack, a rattle can become quicker than any step. So this model keeps exact time, and
+// rounds speeds as the game does, and has to agree exactly. It returns the wait and the level of
+// each knock, and every ball's speed after it.
+fn modeled_knocks(balls: [Ball]) -> List<(Wait, Int, List<Int>)> {
+  var lumps = lumps_of(balls), knocks = List<(Wait, Int, List<Int>)>()
+  var heights = List.filled_by(lumps.size, i => Integer.from_int(i))
   var speeds = List.filled_by(lumps.size, i => if i == 0 { 0 } else { -10_000 })
   loop {
-    var waits = List<(Int, Size)>()
+    var waits = List<(Wait, Size)>()
     for i in 1..lumps.size {
-      if speeds[i - 1] > speeds[i] { waits.push((gaps[i] / (speeds[i - 1] - speeds[i]), i)) }
+      if speeds[i - 1] <= speeds[i] { continue }
+      waits.push(
+        (Wait { distance: heights[i].sub(heights[i - 1]), speed: speeds[i - 1] - speeds[i] }, i)
+      )
     }
 
-    (wait, hit) = waits.min() else return knocks
-    time += wait
-    for i in 1..lumps.size { gaps[i] += (speeds[i] - speeds[i - 1]) * wait }
+    waits.sort_with((a, b) => is_shorter(a.0, b.0))
+    (wait, hit) = waits.first() else return knocks
+    for i in 1..lumps.size {
+      heights[i] = heights[i].mul_int(wait.speed).add(wait.distance.mul_int(speeds[i]))
+    }
 
     push = (100 + count_knock(edit lumps, hit)) * (speeds[hit - 1] - speeds[hit])
     (lower, upper) = (lumps[hit - 1].weight(), lumps[hit].weight())
@@ -137,9 +152,13 @@ fn modeled_knocks(balls: [Ball]) -> List<(Int, Int, List<Int>)> {
       speeds[hit] = (whole * speeds[hit] + lower * push) / whole
     }
 
-    knocks.push((time, lumps[..hit].sum(lump => Int(lump.balls.size)), by_ball(lumps, speeds)))
-    if join_if_jammed(edit lumps, hit) { _ = (gaps.remove(hit), speeds.remove(hit)) }
+    knocks.push((wait, lumps[..hit].sum(lump => Int(lump.balls.size)), by_ball(lumps, speeds)))
+    if join_if_jammed(edit lumps, hit) { _ = (heights.remove(hit), speeds.remove(hit)) }
   }
+}
+
+fn is_shorter(wait: Wait, other: Wait) -> Bool {
+  wait.distance.mul_int(other.speed).compare(other.distance.mul_int(wait.speed)) < 0
 }
 
 // Bounces this stack and all that can be built on it. Returns how many there were, and how many
@@ -148,7 +167,7 @@ fn bounce_all_from(stack: Stack) -> (Int, Int) {
   bounce = Bounce.of(stack.with_pea())
   expect bounce.end().bodies.all(body => body.speed >= 0)
   expect modeled_knocks(stack.with_pea()) == bounce.collisions.map(it => {
-    (it.time, Int(it.level), it.after.bodies.map(body => body.speed))
+    (it.wait, Int(it.level), it.after.bodies.map(body => body.speed))
   })
 
   var count = 1, jammed = if jams(bounce) { 1 } else { 0 }

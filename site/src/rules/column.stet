@@ -1,33 +1,45 @@
 // The stack as it lands: a line of balls above the millstone, with a hair of air under each.
 //
 // The bounce is over too quickly for gravity to matter, so between collisions each ball keeps its
-// speed. Everything is measured along the line, in whole numbers, so nothing drifts. A ball moves
-// by its speed in each tick.
+// speed. A rattle can get quicker than any clock could follow, so there's no clock. Gaps are whole
+// numbers of any size, and are measured more finely after each wait, so that they're always exact.
+import big { Integer }
+
 import ./balls { Ball, Bounciness }
 import ./impact { Mover }
 import ./knock_laws { momentum }
 
 // The speed at which the stack lands. Every other speed is in proportion to it.
 pub const landing_speed = 10_000
-pub const starting_gap = 1_000_000_000
 
 // A dull ball that's trapped under a heavy one would rattle forever. So when the same two things
 // have met this often, they jam, and move as one from then on.
 pub const most_knocks = 12
 
 // The gap and the knocks are between this ball and whatever is under it.
-pub data Body { ball: Ball, gap: Int, speed: Int, knocks: Int = 0 }
+pub data Body { ball: Ball, gap: Integer, speed: Int, knocks: Int = 0 }
 
 pub fn Body.is_jammed(self) -> Bool { @knocks == most_knocks }
 
-// A ball's level is its place in the list, counting from the bottom.
-pub type Column { pub readonly bodies: List<Body> }
+// A ball's level is its place in the list, counting from the bottom. The hair is the gap that each
+// ball fell with, in the unit that the gaps are now measured in.
+pub type Column { pub readonly bodies: List<Body>, pub readonly hair: Integer }
+  claim @hair.value() > 0
   // No ball is ever inside another, or inside the stone.
-  claim every body in @bodies { body.gap >= 0 and 0 <= body.knocks <= most_knocks }
+  claim every body in @bodies { body.gap.value() >= 0 and 0 <= body.knocks <= most_knocks }
   claim moves_in_clumps(@bodies)
 
-// The ball at `level` will meet whatever is under it, after `wait` ticks.
-pub data Meeting { level: Size, wait: Int }
+// The time that it takes to go this far at this speed.
+pub data Wait { distance: Integer, speed: Int }
+
+fn Wait.is_shorter_than(self, other: Wait) -> Bool {
+  claim result == (@distance.value() * other.speed < other.distance.value() * @speed)
+
+  @distance.mul_int(other.speed).compare(other.distance.mul_int(@speed)) < 0
+}
+
+// The ball at `level` will meet whatever is under it, after the wait.
+pub data Meeting { level: Size, wait: Wait }
 
 pub spec fn energy(bodies: [Body]) -> Int {
   bodies.sum(body => impact.energy(body.ball.weight, body.speed))
@@ -51,69 +63,121 @@ pub spec fn Column.balls(self) -> [Ball] { @bodies.map(body => body.ball) }
 // Whether every ball is still falling, and nothing has touched yet.
 pub spec fn Column.is_landing(self) -> Bool {
   every body in @bodies {
-    body.speed == -landing_speed and body.gap == starting_gap and body.knocks == 0
+    body.speed == -landing_speed and body.gap.value() == @hair.value() and body.knocks == 0
   }
 }
 
 pub fn Column.landing(balls: [Ball]) -> Column {
   claim result.balls() == balls and result.is_landing()
 
-  Column { bodies: balls.map(ball => Body { ball, gap: starting_gap, speed: -landing_speed }) }
+  hair = Integer.from_int(1)
+  Column { bodies: balls.map(ball => Body { ball, gap: hair, speed: -landing_speed }), hair }
+}
+
+// What's left of the gap under a ball after a wait, in a unit that's `wait.speed` times as fine.
+pub spec fn gap_after(bodies: [Body], level: Size, wait: Wait) -> Int {
+  bodies[level].gap.value() * wait.speed - closing(bodies, level) * wait.distance.value()
 }
 
 // Whether this much time can pass before any gap is used up.
-pub spec fn Column.is_clear_for(self, ticks: Int) -> Bool {
-  ticks >= 0 and every level, body in @bodies { closing(@bodies, level) * ticks <= body.gap }
+pub spec fn Column.is_clear_for(self, wait: Wait) -> Bool {
+  wait.distance.value() >= 0
+    and wait.speed > 0
+    and every level in 0..@bodies.size { gap_after(@bodies, level, wait) >= 0 }
 }
 
-// Whether `later` is this column after some ticks in which nothing touched any ball.
-pub spec fn Column.coasts_to(self, later: Column, ticks: Int) -> Bool {
-  later.bodies.size == @bodies.size and every level, body in @bodies {
-    later.bodies[level].gap == body.gap - closing(@bodies, level) * ticks
-      and later.bodies[level].speed == body.speed
-      and later.bodies[level].ball == body.ball
-      and later.bodies[level].knocks == body.knocks
-  }
+// Whether `later` is this column after a wait in which nothing touched any ball.
+pub spec fn Column.coasts_to(self, later: Column, wait: Wait) -> Bool {
+  later.hair.value() == @hair.value() * wait.speed
+    and later.bodies.size == @bodies.size
+    and every level, body in @bodies {
+      later.bodies[level].gap.value() == gap_after(@bodies, level, wait)
+        and later.bodies[level].speed == body.speed
+        and later.bodies[level].ball == body.ball
+        and later.bodies[level].knocks == body.knocks
+    }
 }
 
 pub spec fn Column.has_parted(self) -> Bool {
   every level in 0..@bodies.size { closing(@bodies, level) <= 0 }
 }
 
-// The soonest meeting. Of two in the same tick, the lower comes first.
+// The soonest meeting. Of two at the very same moment, the lower comes first.
 pub fn Column.next_meeting(self) -> Meeting? {
   claim (result is none) == @has_parted()
   claim if result is some(next) {
-    next.level < @bodies.size
-      and closing(@bodies, next.level) > 0
-      and @is_clear_for(next.wait)
-      and closing(@bodies, next.level) * (next.wait + 1) > @bodies[next.level].gap
-      and every lower in 0..next.level {
-        closing(@bodies, lower) * (next.wait + 1) <= @bodies[lower].gap
-      }
+    next.level < @bodies.size and @is_first_of(@bodies.size, next)
   }
+
+  claim if result is some(next) { @is_clear_for(next.wait) }
 
   var soonest: Meeting? = none
   for level, body in @bodies {
+    invariant if soonest is some(next) {
+      next.level < level and @is_first_of(level, next)
+    } else {
+      every lower in 0..level { closing(@bodies, lower) <= 0 }
+    }
+
     speed = @closing_at(level)
     if speed <= 0 { continue }
-    wait = body.gap / speed
-    if soonest is some(other) and other.wait <= wait { continue }
+    wait = Wait { distance: body.gap, speed }
+    if soonest is some(other) and not wait.is_shorter_than(other.wait) { continue }
+    prove every lower in 0..level {
+      closing(@bodies, lower) <= 0 or gap_after(@bodies, lower, wait) > 0
+    } by {
+      if soonest is some(other) { sooner_leaves_more(@bodies, lower, wait, other.wait) }
+    }
+
     soonest = Meeting { level, wait }
   }
 
   soonest
 }
 
-pub fn Column.coasted(self, ticks: Int) -> Column {
-  proved require @is_clear_for(ticks)
-  claim @coasts_to(result, ticks)
+// The meeting closes its gap exactly. No other among the lowest `count` gaps closes before then,
+// and no lower one closes with it.
+spec fn Column.is_first_of(self, count: Size, next: Meeting) -> Bool {
+  require next.level < count <= @bodies.size
+
+  closing(@bodies, next.level) > 0
+    and next.wait.speed == closing(@bodies, next.level)
+    and next.wait.distance.value() == @bodies[next.level].gap.value()
+    and every level in 0..count {
+      left = gap_after(@bodies, level, next.wait)
+      closing(@bodies, level) <= 0 or left > 0 or (left == 0 and level >= next.level)
+    }
+}
+
+// A gap that lasts through one wait has some left after a shorter one.
+proof fn sooner_leaves_more(bodies: [Body], level: Size, short: Wait, long: Wait) {
+  require level < bodies.size, short.speed > 0, long.speed > 0
+  require short.distance.value() * long.speed < long.distance.value() * short.speed
+  claim if closing(bodies, level) > 0 and gap_after(bodies, level, long) >= 0 {
+    gap_after(bodies, level, short) > 0
+  }
+
+  spare = long.distance.value() * short.speed - short.distance.value() * long.speed
+  prove gap_after(bodies, level, short) * long.speed
+    == gap_after(bodies, level, long) * short.speed + closing(bodies, level) * spare
+}
+
+pub fn Column.coasted(self, wait: Wait) -> Column {
+  proved require @is_clear_for(wait)
+  claim @coasts_to(result, wait)
 
   Column {
     bodies: List.filled_by(@bodies.size, level => {
-      Body { ..@bodies[level], gap: @bodies[level].gap - @closing_at(level) * ticks }
+      closed = wait.distance.mul_int(@closing_at(level))
+      Body { ..@bodies[level], gap: @bodies[level].gap.mul_int(wait.speed).sub(closed) }
     }),
+    hair: @hair.mul_int(wait.speed),
   }
+}
+
+// A distance in this column, where 1 is the gap that the balls fell with.
+pub fn Column.in_hairs(self, distance: Integer) -> F64 {
+  distance.divide_to_float(@hair) else panic("no gap is too wide for a float")
 }
 
 // The column just after the ball at `level` has met whatever is under it.
@@ -121,7 +185,7 @@ pub fn Column.knocked(self, level: Size) -> Column {
   proved require level < @bodies.size and closing(@bodies, level) > 0
   claim energy(result.bodies) <= energy(@bodies)
   claim result.bodies.size == @bodies.size and closing(result.bodies, level) <= 0
-  claim knock_laws.are_kept(@bodies, result.bodies, level)
+  claim knock_laws.are_kept(@bodies, result.bodies, level) and result.hair == @hair
 
   var bodies = copy @bodies
   bodies[level].knocks += 1
@@ -135,7 +199,7 @@ pub fn Column.knocked(self, level: Size) -> Column {
     set_speed(edit bodies, level, top, impact.rebound(@bodies[level].speed, bounciness))
   }
 
-  Column { bodies }
+  Column { bodies, hair: @hair }
 }
 
 // A knock is only as lively as the duller of the two balls.

@@ -1,7 +1,7 @@
 // The bounce in slow motion. A position in the replay counts a hundred for each collision, so the
 // first is at 100, however long the real wait for it was. After the last, the balls draw apart.
 import ./bounce { Bounce, Collision }
-import ./column { Body, starting_gap }
+import ./column { Body }
 import ./drop { Drop }
 
 pub const step = 100
@@ -25,22 +25,23 @@ pub fn collision_at(bounce: Bounce, position: Size) -> Collision? {
 // The gap under each ball, where 1 is the gap that they all fell with.
 pub fn gaps_at(bounce: Bounce, position: Size) -> List<F64> {
   count = knocks_by(bounce, position)
-  bodies = bodies_at(bounce, position)
-  ticks = ticks_after(bounce, count) * F64(position - count * step) / F64(step)
+  last = bounce.after(count)
+  bodies = last.bodies
+  time = time_after(bounce, count) * F64(position - count * step) / F64(step)
   List.filled_by(bodies.size, level => {
     opening = bodies[level].speed - (if level == 0 { 0 } else { bodies[level - 1].speed })
-    (F64(bodies[level].gap) + F64(opening) * ticks) / F64(starting_gap)
+    last.in_hairs(bodies[level].gap) + F64(opening) * time
   })
 }
 
 // How much real time the replay covers in the step that follows this many collisions.
-fn ticks_after(bounce: Bounce, count: Size) -> F64 {
+fn time_after(bounce: Bounce, count: Size) -> F64 {
   if bounce.collisions.get(count) is some(next) {
-    return F64(next.time - (if count == 0 { 0 } else { bounce.collisions[count - 1].time }))
+    return bounce.after(count).in_hairs(next.wait.distance) / F64(next.wait.speed)
   }
 
   fastest = bounce.end().bodies.map(body => body.speed).max() else 0
-  3.0 * F64(starting_gap) / F64(max(fastest, 1))
+  3.0 / F64(max(fastest, 1))
 }
 
 // Each ball's energy, in percent of what the whole stack landed with.

@@ -7,7 +7,7 @@ test "the balls never overlap, and those that collide are touching" (balls: List
     gaps = gaps_at(bounce, position)
     expect gaps.all(gap => gap >= 0.0)
     if position % step == 0 and collision_at(bounce, position) is some(collision) {
-      expect gaps[collision.level] < 0.001
+      expect gaps[collision.level] == 0.0
     }
   }
 }
