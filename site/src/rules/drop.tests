@@ -17,10 +17,15 @@ test "a lean trades height for distance, and is the same both ways" {
   expect lean_text(20) == "10.0° east" and lean_text(-5) == "2.5° west"
 }
 
-// The heights here were worked out to 150 digits, with no clock.
+// The heights in these two tests were worked out to 150 digits, with no clock.
 test "the knocks of a very quick rattle are still taken in time order" {
   expect height_of([:yarn, :jacks, :rubber_bands]) == 13
   expect height_of([:yarn, :jacks, :rubber_bands, :croquet, :marble]) == 266
+}
+
+test "rounding doesn't decide which knock of a close race comes first" {
+  expect height_of([:golf, :yarn, :cannonball, :croquet, :marble]) == 448
+  expect height_of([:golf, :yarn, :cannonball, :jacks]) == 124
 }
 
 test "the balls never fly off with more energy than the fall gave them" (
