@@ -60,6 +60,16 @@ fn by_ball<T: Copy>(lumps: [Lump], speeds: [T]) -> List<T> {
   each_ball
 }
 
+// Knocks this lump against the one under it.
+fn push_apart(edit lumps: List<Lump>, edit speeds: List<F64>, i: Size) {
+  liveliness = 1.0 + F64(count_knock(edit lumps, i)) / 100.0
+  upper_give = 1.0 / F64(lumps[i].weight())
+  lower_give = if i == 1 { 0.0 } else { 1.0 / F64(lumps[i - 1].weight()) }
+  impulse = liveliness * (speeds[i - 1] - speeds[i]) / (upper_give + lower_give)
+  speeds[i] += impulse * upper_give
+  speeds[i - 1] -= impulse * lower_give
+}
+
 // A slow model that never asks what comes next. It creeps forward, and bounces whatever overlaps.
 fn creeping_speeds(balls: [Ball]) -> List<F64> {
   var lumps = lumps_of(balls)
@@ -70,16 +80,7 @@ fn creeping_speeds(balls: [Ball]) -> List<F64> {
 
     var i = 1
     while i < lumps.size {
-      approach = speeds[i - 1] - speeds[i]
-      if gaps[i] < 0.0 and approach > 0.0 {
-        liveliness = 1.0 + F64(count_knock(edit lumps, i)) / 100.0
-        upper_give = 1.0 / F64(lumps[i].weight())
-        lower_give = if i == 1 { 0.0 } else { 1.0 / F64(lumps[i - 1].weight()) }
-        impulse = liveliness * approach / (upper_give + lower_give)
-        speeds[i] += impulse * upper_give
-        speeds[i - 1] -= impulse * lower_give
-      }
-
+      if gaps[i] < 0.0 and speeds[i - 1] > speeds[i] { push_apart(edit lumps, edit speeds, i) }
       if join_if_jammed(edit lumps, i) { _ = (gaps.remove(i), speeds.remove(i)) } else { i += 1 }
     }
   }
@@ -161,6 +162,28 @@ fn is_shorter(wait: Wait, other: Wait) -> Bool {
   wait.distance.mul_int(other.speed).compare(other.distance.mul_int(wait.speed)) < 0
 }
 
+// How the balls would leave if speeds weren't rounded to whole numbers, where they land at 1. Each
+// gap is a float of its own, so it stays precise however small it gets.
+fn unrounded_speeds(balls: [Ball]) -> List<F64> {
+  var lumps = lumps_of(balls)
+  var gaps = List.filled(lumps.size, 1.0)
+  var speeds = List.filled_by(lumps.size, i => if i == 0 { 0.0 } else { -1.0 })
+  loop {
+    var wait = 1e300, hit: Size = 0
+    for i in 1..lumps.size {
+      approach = speeds[i - 1] - speeds[i]
+      if approach > 0.0 and gaps[i] / approach < wait { (wait, hit) = (gaps[i] / approach, i) }
+    }
+
+    if hit == 0 { return by_ball(lumps, speeds) }
+    for i in 1..lumps.size { gaps[i] += (speeds[i] - speeds[i - 1]) * wait }
+
+    gaps[hit] = 0.0
+    push_apart(edit lumps, edit speeds, hit)
+    if join_if_jammed(edit lumps, hit) { _ = (gaps.remove(hit), speeds.remove(hit)) }
+  }
+}
+
 // Bounces this stack and all that can be built on it. Returns how many there were, and how many
 // of them jammed.
 fn bounce_all_from(stack: Stack) -> (Int, Int) {
@@ -169,6 +192,12 @@ fn bounce_all_from(stack: Stack) -> (Int, Int) {
   expect modeled_knocks(stack.with_pea()) == bounce.collisions.map(it => {
     (it.wait, Int(it.level), it.after.bodies.map(body => body.speed))
   })
+
+  // A millionth of the landing speed is worth less than a hundredth of an inch to any pea.
+  unrounded = unrounded_speeds(stack.with_pea())
+  for level, body in bounce.end().bodies {
+    expect (F64(body.speed) / F64(column.landing_speed)).is_near(unrounded[level], 1e-6)
+  }
 
   var count = 1, jammed = if jams(bounce) { 1 } else { 0 }
   for ball in chest {
@@ -182,7 +211,7 @@ fn bounce_all_from(stack: Stack) -> (Int, Int) {
 }
 
 // The proofs say nothing of a bounce whose numbers overflow, so this also shows that there's none.
-test "every stack that can be built bounces as the model says, knock for knock" {
+test "every stack that can be built bounces as the models say, and rounding hardly matters" {
   set_time_limit(5m)
   expect bounce_all_from(Stack()) == (1 + 12 + 132 + 1_320 + 11_880 + 95_040, 101_320)
 }
