@@ -26,8 +26,8 @@ The rules are in site/src/rules. The drawings are in art/, the rest of the marku
 
 **No collision creates energy** (impact.stet, knock_laws.stet, column.stet, bounce.stet).
 - Proved: the balls' energy after each collision is at most what it was before, and never more than they landed with. The bounce is in whole numbers, so that's exact, rounding included.
-- Proved: a knock changes the speed of no ball but the two that meet and any that are jammed to them. The two part as lively as the duller one, or jam at their twelfth knock, and momentum is kept unless they're against the millstone. Those allow for rounding each speed by less than a ten-thousandth of the landing speed.
-- Only tested: every stack bounces, knock for knock, as a separate model with the same rounding of speeds says. Every stack of two balls, and four taller ones, also end as a slow simulation with no rounding says, and 43 of those stacks jam.
+- Proved: a knock changes the speed of no ball but the two that meet and any that are jammed to them. The two part as lively as the duller one, or jam at their twelfth knock, and momentum is kept unless they're against the millstone. Those allow for rounding each speed by less than a billionth of the landing speed.
+- Only tested: every stack bounces, knock for knock, as a separate model with the same rounding of speeds says, and ends within a millionth of the landing speed of one that doesn't round them. Every stack of two balls, and four taller ones, also end as a slow simulation in small steps says, and 43 of those stacks jam.
 
 **A drop is of the player's stack** (drop.stet, flight.stet).
 - Proved: the bounce begins with that stack falling and the pea on top, and ends with the same balls in the same order. Each ball's flight is worked out from its own place in the stack and the speed that this bounce left it with, and the flight that's told and scored is the pea's.

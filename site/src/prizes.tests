@@ -27,9 +27,9 @@ test "a record and a ribbon outlast a worse drop and a reload, and the stack can
   drop_and_skip(tab)
   expect not tab.is_visible("A new record!")
   tab.reload()
-  expect score(tab) == "Record: 5,535 ft, 10 cleared · 1 ribbon"
+  expect score(tab) == "Record: 5,536 ft, 10 cleared · 1 ribbon"
   expect tab.texts(css(".ladder button:has(.ribbon) b")) == ["Clouds"]
-  tab.click("Record: 5,535 ft")
+  tab.click("Record: 5,536 ft")
   expect stacked(tab)
     == ["Pea", "Marble", "Jacks ball", "Croquet ball", "Bowling ball", "Rubber-band ball"]
   expect tab.is_visible("5.0° east")
@@ -43,7 +43,7 @@ test "drops that are in the air in two tabs at once both count" {
   press_drop(second)
   first.click("Skip ahead")
   second.click("Skip ahead")
-  expect score(first) == "Record: 5,535 ft, 10 cleared · 1 ribbon" and score(second) == score(first)
+  expect score(first) == "Record: 5,536 ft, 10 cleared · 1 ribbon" and score(second) == score(first)
 }
 
 test "a drop that's over as soon as it's let go is the one that counts" {
@@ -53,7 +53,7 @@ test "a drop that's over as soon as it's let go is the one that counts" {
   build_the_best(tab)
   tab.type("Lean", "10")
   press_drop(tab)
-  expect score(tab) == "Record: 5,535 ft, 10 cleared · 1 ribbon"
+  expect score(tab) == "Record: 5,536 ft, 10 cleared · 1 ribbon"
 }
 
 test "the last ribbon is celebrated" {

@@ -15,14 +15,15 @@ fn waits(bounce: Bounce) -> List<F64> {
   })
 }
 
-test "a pea by itself loses a little" { expect final_speeds([:pea]) == [9_600] }
+test "a pea by itself loses a little" { expect final_speeds([:pea]) == [960_000_000] }
 
-// By hand, the baseball gets -1 + 1.8 × 1.55 × 22/27, and the pea -1 + 2.2733 × 1.55 × 500/501.
+// By hand, the baseball gets -1 + 1.8 × 1.55 × 22/27, and the pea -1 + 2.27333… × 1.55 × 500/501.
 test "the speed passes upward, one ball at a time" {
   bounce = Bounce.of([:basketball, :baseball, :pea])
   expect bounce.collisions.map(collision => Int(collision.level)) == [0, 1, 2]
-  expect waits(bounce).map(wait => wait.to_fixed(5)) == ["1.00000", "0.55556", "0.43989"]
-  expect bounce.collisions.map(it => it.after.bodies[it.level].speed) == [8_000, 12_733, 25_165]
+  expect waits(bounce).map(wait => wait.to_fixed(5)) == ["1.00000", "0.55556", "0.43988"]
+  expect bounce.collisions.map(it => it.after.bodies[it.level].speed)
+    == [800_000_000, 1_273_333_333, 2_516_633_399]
 }
 
 test "yarn under a cannonball jams, and they both stop" {
@@ -91,7 +92,7 @@ fn creeping_speeds(balls: [Ball]) -> List<F64> {
 fn expect_as_crept(balls: [Ball]) {
   expected = creeping_speeds(balls)
   for level, speed in final_speeds(balls) {
-    expect (F64(speed) / 10_000.0 - expected[level]).abs() < 0.005
+    expect (F64(speed) / 1e9 - expected[level]).abs() < 0.005
   }
 }
 
@@ -127,7 +128,7 @@ test "every stack of two balls ends as the slow model says, whether or not it ja
 fn modeled_knocks(balls: [Ball]) -> List<(Wait, Int, List<Int>)> {
   var lumps = lumps_of(balls), knocks = List<(Wait, Int, List<Int>)>()
   var heights = List.filled_by(lumps.size, i => Integer.from_int(i))
-  var speeds = List.filled_by(lumps.size, i => if i == 0 { 0 } else { -10_000 })
+  var speeds = List.filled_by(lumps.size, i => if i == 0 { 0 } else { -1_000_000_000 })
   loop {
     var waits = List<(Wait, Size)>()
     for i in 1..lumps.size {
@@ -196,7 +197,7 @@ fn bounce_all_from(stack: Stack) -> (Int, Int) {
   // A millionth of the landing speed is worth less than a hundredth of an inch to any pea.
   unrounded = unrounded_speeds(stack.with_pea())
   for level, body in bounce.end().bodies {
-    expect (F64(body.speed) / F64(column.landing_speed)).is_near(unrounded[level], 1e-6)
+    expect (F64(body.speed) / 1e9).is_near(unrounded[level], 1e-6)
   }
 
   var count = 1, jammed = if jams(bounce) { 1 } else { 0 }
@@ -213,5 +214,5 @@ fn bounce_all_from(stack: Stack) -> (Int, Int) {
 // The proofs say nothing of a bounce whose numbers overflow, so this also shows that there's none.
 test "every stack that can be built bounces as the models say, and rounding hardly matters" {
   set_time_limit(5m)
-  expect bounce_all_from(Stack()) == (1 + 12 + 132 + 1_320 + 11_880 + 95_040, 101_320)
+  expect bounce_all_from(Stack()) == (1 + 12 + 132 + 1_320 + 11_880 + 95_040, 101_339)
 }

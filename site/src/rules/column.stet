@@ -9,8 +9,9 @@ import ./balls { Ball, Bounciness }
 import ./impact { Mover }
 import ./knock_laws { momentum }
 
-// The speed at which the stack lands. Every other speed is in proportion to it.
-pub const landing_speed = 10_000
+// The speed at which the stack lands. Every other speed is in proportion to it, and is a whole
+// number. It's this large because a dull rattle can turn on a ten-millionth of it.
+pub const landing_speed = 1_000_000_000
 
 // A dull ball that's trapped under a heavy one would rattle forever. So when the same two things
 // have met this often, they jam, and move as one from then on.

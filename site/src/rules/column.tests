@@ -12,8 +12,9 @@ fn wait_of(distance: Int, speed: Int) -> Wait {
 
 test "the bottom ball meets the stone first" {
   column = Column.landing([:basketball, :pea])
-  expect column.next_meeting() == Meeting { level: 0, wait: wait_of(1, 10_000) }
-  expect speeds(column.coasted(wait_of(1, 10_000)).knocked(0)) == [8_000, -10_000]
+  expect column.next_meeting() == Meeting { level: 0, wait: wait_of(1, landing_speed) }
+  expect speeds(column.coasted(wait_of(1, landing_speed)).knocked(0))
+    == [800_000_000, -1_000_000_000]
 }
 
 test "a higher meeting comes first if it's sooner, by however little, but not if they tie" {

@@ -54,7 +54,7 @@ test "each ball leaves from its place, with its fall and the push that the bounc
     var inches = 0.0
     for level, body in drop.bounce.end().bodies {
       flown = drop.flights[level]
-      push = (1.0 + F64(body.speed) / 10_000.0) * cos * fall
+      push = (1.0 + F64(body.speed) / 1e9) * cos * fall
       expect flown.velocity.x.is_near(push * sin, 1e-9)
       expect flown.velocity.y.is_near(push * cos - fall, 1e-9)
 

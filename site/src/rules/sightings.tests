@@ -21,12 +21,12 @@ test "two landmarks in the same millisecond are in the order that they were pass
     == [:rose_past(:porch), :went_past(:pump), :rose_past(:barn)]
 }
 
-// No drop has two closer together than these, which are 678 nanoseconds apart.
+// No drop has two closer together than these, which are 72 nanoseconds apart.
 test "two landmarks less than a microsecond apart get their own moments" {
-  seen = along(Drop(Stack.of([:golf, :pumpkin, :rubber_bands, :basketball, :croquet]), 8).pea())
-  expect seen.filter(it => it.moment / nanos_per_ms == 1_398) == [
-    Sighting { sight: :rose_past(:windmill), moment: 1_398_627_597 },
-    Sighting { sight: :went_past(:pump), moment: 1_398_628_274 },
+  seen = along(Drop(Stack.of([:baseball, :marble, :pumpkin, :cannonball, :golf]), 22).pea())
+  expect seen.filter(it => it.moment / nanos_per_ms == 427) == [
+    Sighting { sight: :rose_past(:barn), moment: 427_488_717 },
+    Sighting { sight: :went_past(:pump), moment: 427_488_790 },
   ]
 }
 
@@ -127,16 +127,22 @@ test "every landmark is seen when the formulas say, and only then" (balls: List<
 
 // These are all the drops in which the pea is in and out of a ring between two whole milliseconds.
 test "a ring that's only grazed still counts" {
-  (balls, lean): (List<Ball>, Lean) = each(
-    ([:pumpkin, :bowling, :ping_pong, :golf, :jacks], -5),
-    ([:jacks, :pumpkin, :bowling, :ping_pong, :golf], -9),
-    ([:marble, :cannonball, :rubber_bands, :golf, :jacks], -2),
-    ([:marble, :yarn, :croquet, :baseball, :jacks], -7),
-    ([:marble, :ping_pong, :rubber_bands, :cannonball, :baseball], -3),
+  (balls, lean, target): (List<Ball>, Lean, Target) = each(
+    ([:cannonball, :ping_pong, :basketball, :baseball], -8, :porch),
+    ([:pumpkin, :marble, :bowling, :basketball, :ping_pong], -2, :porch),
+    ([:rubber_bands, :bowling, :pumpkin, :cannonball, :ping_pong], -11, :porch),
+    ([:baseball, :rubber_bands, :bowling, :golf, :jacks], -1, :porch),
+    ([:ping_pong, :jacks, :marble, :golf, :cannonball], -23, :porch),
+    ([:rubber_bands, :cannonball, :jacks, :marble, :basketball], -13, :windmill),
   )
 
-  expect sights(balls, lean).has(:ringed(:porch))
+  expect sights(balls, lean).has(:ringed(target))
   expect_as_solved(Drop(Stack.of(balls), lean).pea())
+}
+
+// No drop clears a target more narrowly than this, which is by six millionths of a foot.
+test "a height that's only just reached still counts" {
+  expect sights([:croquet, :cannonball, :golf, :marble, :basketball], -13).has(:rose_past(:porch))
 }
 
 fn can_ring(stack: Stack, target: Target) -> Bool {

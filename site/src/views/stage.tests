@@ -27,5 +27,5 @@ test "a ring turns blue as the pea goes through it, and stays so" {
   expect tab.has_text(css(".subtitle"), "It poked a hole in the clouds")
   wait(3s)
   expect tab.texts(css(".won text")) == ["Clouds, 5,280 ft"]
-  expect tab.has_text(css(".subtitle"), "It got 5,535 feet up")
+  expect tab.has_text(css(".subtitle"), "It got 5,536 feet up")
 }
