@@ -16,6 +16,19 @@ test "a drop counts once it's over, even if it's cut short" {
   expect tab.texts(css(".ladder button:has(.cleared) b")) == ["Barn", "Porch roof"]
 }
 
+test "a ring that's been flown through is still won if the page is reloaded before the pea lands" {
+  set_time_limit(2m)
+  tab = open_tab("/")
+  tab.set_frame_rate(10)
+  build_the_best(tab)
+  tab.type("Lean", "10")
+  press_drop(tab)
+  wait(10500ms)
+  expect tab.texts(css(".won text")) == ["Clouds, 5,280 ft"] and tab.is_visible("Skip ahead")
+  tab.reload()
+  expect score(tab) == "Record: 5,536 ft, 10 cleared · 1 ribbon"
+}
+
 test "a record and a ribbon outlast a worse drop and a reload, and the stack can be built again" {
   tab = open_tab("/")
   build_the_best(tab)
