@@ -29,6 +29,17 @@ test "a ring that's been flown through is still won if the page is reloaded befo
   expect score(tab) == "Record: 5,536 ft, 10 cleared · 1 ribbon"
 }
 
+// A browser can end a page with no warning, so the drop has to be safe without the page's help.
+test "from the moment it's let go, a drop is there for the next visit, but isn't given away" {
+  set_time_limit(2m)
+  tab = open_tab("/")
+  tab.set_frame_rate(10)
+  press_drop(tab)
+  wait(each(0ms, 1s, 3s))
+  expect score(tab) == "0 cleared · 0 ribbons"
+  expect score(open_tab("/")) == "Record: 40 ft, 2 cleared · 0 ribbons"
+}
+
 test "a record and a ribbon outlast a worse drop and a reload, and the stack can be built again" {
   tab = open_tab("/")
   build_the_best(tab)
