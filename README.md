@@ -59,7 +59,7 @@ All that the page draws is only tested, as is the fact that every ring can be wo
 - A knock is as lively as the duller of its two balls. A light ball under a heavy one could rattle forever, so two things jam together at their twelfth knock. Most tall stacks jam.
 - Once the stack has parted, nothing collides again. The balls pass in front of the scenery and of each other, and stay where they land. The spent ones are drawn spilling aside, which is only for show.
 - The pea passes a target when its center gets as high, and a place on the ground when it gets as far. It wins a ring when its center is inside, however briefly. Each is told once, and not again on the way down.
-- A drop that's skipped or interrupted still counts. With reduced motion, every drop is skipped.
+- A drop counts as soon as it's let go, even if it's skipped or the page is closed, but what it won isn't shown until it's over. With reduced motion, every drop is skipped.
 
 ## Stet's parts
 

@@ -81,7 +81,9 @@ pub fn let_go() {
   if @scene.is_under_way() { return }
   sound.wake()
   @earlier = @latest?.pea()
-  @latest = Drop(@stack, @lean)
+  played = Drop(@stack, @lean)
+  prizes.count(Tale.of(played))
+  @latest = played
   @scene = :falling(drop.drop_height)
   lookout.glide_to(camera.close_up)
   if frames.prefers_stillness() { finish() }
@@ -110,11 +112,11 @@ fn show(played: Drop, next: Scene) {
   for line in @told[already_told..] { sound.announce(line.sighting.sight) }
 }
 
-// Ends a drop that's under way. One that's cut short counts just as if it had been watched.
+// Ends a drop that's under way, just as if it had been watched.
 pub fn finish() {
   if not @scene.is_under_way() { return }
   report = @tale else return
   @scene = :landed
-  prizes.judge(report)
+  prizes.award(report)
   lookout.glide_to(camera.framing(report.pea.reach(report.pea.duration)))
 }

@@ -7,14 +7,23 @@ import ./rules/record { Record }
 import ./rules/tale { Tale }
 
 live saved = storage.slot("record", Record {})
-pub live record = @saved.value
 
-// Whether the drop that was judged last beat the record.
+// While a drop is under way, the page shows the record from before it, to keep the suspense.
+var before_drop: Record? = none
+pub live record = @before_drop else @saved.value
+
+// Whether the drop that was awarded last beat the record.
 pub var is_new_record = false
 
-pub fn judge(tale: Tale) {
-  before = copy @record
+// A drop is saved as soon as it's let go, since the page may be closed before the pea lands.
+pub fn count(tale: Tale) {
+  @before_drop = @saved.value
   @saved.change(it => it.add(tale))
+}
+
+// Shows what the drop that was counted has won.
+pub fn award(tale: Tale) {
+  before = @before_drop.take() else panic("a drop is counted before it's awarded")
   @is_new_record = @record.feet > before.feet
   for target in Target.all {
     if tale.tells(:ringed(target)) and not before.ribbons.has(target) {
