@@ -70,6 +70,14 @@ test "drops that are in the air in two tabs at once both count" {
   expect score(first) == "Record: 5,536 ft, 10 cleared · 1 ribbon" and score(second) == score(first)
 }
 
+test "a drop isn't called a new record when another tab has just done better" {
+  tab = open_tab("/")
+  tab.store(:local, "record", `{"feet": 5000}`, is_heard: false)
+  drop_and_skip(tab)
+  expect score(tab) == "Record: 5,000 ft, 9 cleared · 0 ribbons"
+  expect not tab.is_visible("A new record!")
+}
+
 test "a drop that's over as soon as it's let go is the one that counts" {
   tab = open_tab("/")
   tab.set_reduced_motion(true)
