@@ -78,6 +78,29 @@ test "a drop isn't called a new record when another tab has just done better" {
   expect not tab.is_visible("A new record!")
 }
 
+// This drop gets 5,536 feet, and rings the clouds. The other tab saves midway through it, or else
+// so soon before it that this one hasn't heard.
+test "whatever another tab saves, a drop is only praised for what it won and still holds" {
+  set_time_limit(2m)
+  (is_midway, others, is_record, is_ribbon): (Bool, Str, Bool, Bool) = each(
+    (false, `{"feet": 5535, "ribbons": ["barn"]}`, true, true),
+    (false, `{"feet": 5536}`, false, true),
+    (false, `{"feet": 5623, "ribbons": ["clouds"]}`, false, false),
+    (true, `{"feet": 5536, "ribbons": ["barn", "clouds"]}`, true, true),
+    (true, `{"feet": 5623, "ribbons": ["clouds"]}`, false, true),
+    (true, `{}`, false, false),
+  )
+
+  tab = open_tab("/?stack=rubber_bands-bowling-croquet-jacks-marble&lean=10")
+  if not is_midway { tab.store(:local, "record", others, is_heard: false) }
+  press_drop(tab)
+  if is_midway { tab.store(:local, "record", others) }
+  tab.click("Skip ahead")
+  expect tab.is_visible("A new record!") == is_record
+  expect tab.is_visible("A blue ribbon for the clouds!") == is_ribbon
+  expect not tab.is_visible("A blue ribbon for the barn!")
+}
+
 test "a drop that's over as soon as it's let go is the one that counts" {
   tab = open_tab("/")
   tab.set_reduced_motion(true)
