@@ -2,6 +2,7 @@
 import storage
 import widgets/toasts
 
+import ./rules/flight { whole_feet }
 import ./rules/landmarks { Target }
 import ./rules/record { Record }
 import ./rules/tale { Tale }
@@ -17,15 +18,19 @@ pub var is_new_record = false
 
 // A drop is saved as soon as it's let go, since the page may be closed before the pea lands.
 pub fn count(tale: Tale) {
-  @before_drop = @saved.value
-  @saved.change(it => it.add(tale))
+  @before_drop = @saved.change(it => {
+    before = copy it
+    it.add(tale)
+    before
+  })
 }
 
-// Shows what the drop that was counted has won.
+// Shows what the drop that was counted has won. Another tab may have changed the record since.
 pub fn award(tale: Tale) {
   before = @before_drop.take() else panic("a drop is counted before it's awarded")
-  @is_new_record = @record.feet > before.feet
-  for target in Target.all {
+  feet = whole_feet(tale.pea.peak().y)
+  @is_new_record = feet > before.feet and feet == @record.feet
+  for target in @record.ribbons {
     if tale.tells(:ringed(target)) and not before.ribbons.has(target) {
       toasts.show("A blue ribbon for the {target.label.lower_ascii()}!", kind: :success)
     }
