@@ -1,4 +1,4 @@
-import test_tabs { open_tab }
+import test_tabs { open_tab, wait }
 
 import ../helpers { pick, stacked }
 
@@ -14,6 +14,14 @@ test "a copied link sets up the same stack and lean for a friend" {
 
   friend = open_tab(query, browser: "friend")
   expect stacked(friend) == stacked(tab) and friend.is_visible("3.5° west")
+}
+
+test "a reload keeps the player's stack, and doesn't go back to the link's" {
+  tab = open_tab("/?stack=bowling&lean=0")
+  pick(tab, ["Golf ball", "Marble"])
+  wait(1s)
+  tab.reload()
+  expect stacked(tab) == ["Pea", "Marble", "Golf ball", "Bowling ball"]
 }
 
 test "a link can't repeat a ball, add a sixth or lean too far" {
