@@ -1,4 +1,4 @@
-import test_tabs { open_tab, wait }
+import test_tabs { BrowserTab, css, open_tab, wait }
 
 import ../helpers { pick, stacked }
 
@@ -22,6 +22,26 @@ test "a reload keeps the player's stack, and doesn't go back to the link's" {
   wait(1s)
   tab.reload()
   expect stacked(tab) == ["Pea", "Marble", "Golf ball", "Bowling ball"]
+}
+
+fn setup(tab: BrowserTab) -> (List<Text>, Text) { (stacked(tab), tab.value("Lean")) }
+
+type Change = emptied | reordered | leaned | rebuilt
+
+test "however the stack or the lean was changed, the page's address brings it back" {
+  set_time_limit(2m)
+  tab = open_tab("/")
+  tab.store(:local, "record", `{"feet": 9, "balls": ["golf"], "lean": -3}`)
+  opening = setup(tab)
+  match Change.all[each(0..4)] {
+    :emptied => pick(tab, ["Basketball", "Baseball"])
+    :reordered => for key in ["space", "down", "space"] { tab.press_in("Move Baseball", key) }
+    :leaned => tab.type("Lean", "-24")
+    :rebuilt => tab.click("Record: 9 ft")
+  }
+
+  wait(1s)
+  expect setup(tab) != opening and setup(open_tab(tab.address())) == setup(tab)
 }
 
 test "a link can't repeat a ball, add a sixth or lean too far" {
