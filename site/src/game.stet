@@ -42,6 +42,15 @@ pub live told: List<Line> = if @tale is some(tale) {
 pub live ringed =
   Target.all.filter(target => @told.any(line => line.sighting.sight == :ringed(target)))
 
+// The address names the stack and the lean, so that a reload doesn't lose them. It waits for a
+// pause, since a browser refuses to change its address as often as a slider moves.
+task keep_in_address {
+  restart on @stack, @lean
+
+  await sleep(250ms)
+  router.replace(link.query(@stack, @lean))
+}
+
 pub fn set_stack(stack: Stack) {
   hoist()
   @stack = stack

@@ -3,7 +3,7 @@ import ./balls { Ball }
 import ./drop { Lean }
 import ./stack { Stack }
 
-pub fn query(stack: Stack, lean: Lean) -> Text {
+pub fn query(stack: Stack, lean: Lean) -> Href {
   "?stack={stack.balls.map(ball => ball.name).join("-")}&lean={lean}"
 }
 
