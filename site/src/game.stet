@@ -90,19 +90,20 @@ pub fn let_go() {
   if @scene.is_under_way() { return }
   sound.wake()
   @earlier = @latest?.pea()
-  played = Drop(@stack, @lean)
-  prizes.count(Tale.of(played))
-  @latest = played
+  @latest = Drop(@stack, @lean)
+  prizes.count(latest_tale())
   @scene = :falling(drop.drop_height)
   lookout.glide_to(camera.close_up)
   if frames.prefers_stillness() { finish() }
 }
 
+fn latest_tale() -> Tale { @tale else panic("a drop has been let go") }
+
 task play {
   run while @scene.is_under_way()
   restart on @latest
 
-  played = copy @latest else return
+  played = latest_tale().played
   var clock = await frames.start(), seconds = 0.0
   loop {
     seconds += await clock.next()
@@ -124,7 +125,7 @@ fn show(played: Drop, next: Scene) {
 // Ends a drop that's under way, just as if it had been watched.
 pub fn finish() {
   if not @scene.is_under_way() { return }
-  report = @tale else return
+  report = latest_tale()
   @scene = :landed
   prizes.award(report)
   lookout.glide_to(camera.framing(report.pea.reach(report.pea.duration)))
