@@ -16,6 +16,12 @@ It's HTML and SVG, written in Stet, whose pages are experimental. It has only be
     stet prove
     stet release        # writes the site to site/dist
 
+## Open questions for the owner
+
+1. **Has the pea passed a landmark when it gets as high?** It has here, wherever it is. So Aunt Tabitha says "It went by the windmill" of a pea that's flying the other way. She could speak only of height, or the pea could have to get as far out too.
+2. **Is the twelfth knock the right one to jam at?** The brief has no jams, but a rattle needs some limit. 101,339 of the 108,385 stacks jam, though only 14 of the 1,586 that run heavy to light. With a limit of fifty, about 14,000 would clear a different number of targets.
+3. **Should a height be measured from the ground?** It is, so on a first drop, a pea that only slides off a tall stack gets both "That pea never rose an inch" and "7 ft, a new record". Such a drop could count for nothing.
+
 ## The rules that it keeps
 
 The rules are in site/src/rules. The drawings are in art/, the rest of the markup is in views/, and the state is in the files beside those folders.
@@ -47,9 +53,9 @@ The rules are in site/src/rules. The drawings are in art/, the rest of the marku
 **The record is what the pea earned** (record.stet, app.stet).
 - Proved: counting a drop makes the record the greater of what it was and the pea's peak in whole feet, and keeps the stack and the lean that first got there. If the peak is above the ground, which is only tested, a raised record is a height that the flight really reached.
 - Proved: counting a drop never takes a ribbon away, and gives one for just the rings in its tale. The page calls `prizes.forget` only after the player has said yes, though proofs about a page's handlers are experimental.
-- Only tested: that the page counts each drop and saves the result. A saved record that's edited by hand is believed.
+- Only tested: that the page saves each drop as it's let go, and praises it only for what it won, whatever another tab does. A saved record that's edited by hand is believed.
 
-All that the page draws is only tested, as is the fact that every ring can be won. No test listens to the sound.
+All that the page draws is only tested, as are the facts that every ring can be won and that the address keeps the stack. No test listens to the sound.
 
 ## Where the brief is silent
 

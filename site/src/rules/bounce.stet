@@ -79,6 +79,8 @@ pub fn Bounce.of(balls: [Ball]) -> Bounce {
     invariant every collision in collisions { is_real(collision) }
     invariant now.balls() == balls
     invariant energy(now.bodies) <= energy(start.bodies)
+
+    // No collision so far has added energy, so none has left more than the balls landed with.
     invariant every collision in collisions {
       energy(collision.after.bodies) <= energy(collision.before.bodies) <= energy(start.bodies)
     }
