@@ -190,6 +190,10 @@ pub fn Column.knocked(self, level: Size) -> Column {
 
   var bodies = copy @bodies
   bodies[level].knocks += 1
+
+  // Counting the knock changes no speed. Saying so saves the prover a long search.
+  prove energy(bodies) == energy(@bodies) and momentum(bodies) == momentum(@bodies)
+
   bounciness = bounciness_at(bodies, level)
   top = clump_top(@bodies, level)
   if clump_bottom(@bodies, level) is some(bottom) {
@@ -197,7 +201,12 @@ pub fn Column.knocked(self, level: Size) -> Column {
     exchange_clumps(edit bodies, bottom, level, top, bounciness)
     proof weigh_those_taking_part(@bodies, level, bottom, top, @bodies.size)
   } else {
-    set_speed(edit bodies, level, top, impact.rebound(@bodies[level].speed, bounciness))
+    speed = impact.rebound(@bodies[level].speed, bounciness)
+
+    // The stone sends the clump back no faster than it came.
+    prove impact.energy(weight_of(bodies[level..top]), speed)
+      <= impact.energy(weight_of(bodies[level..top]), bodies[level].speed)
+    set_speed(edit bodies, level, top, speed)
   }
 
   Column { bodies, hair: @hair }
