@@ -61,3 +61,19 @@ test "a tale stays while the next stack is built, and goes when that's dropped" 
   drop_and_skip(tab)
   expect named(tab) == ""
 }
+
+// The windmill is to the west, so this pea only gets higher than it.
+test "a pea goes past what's on its way, and only gets higher than the rest" {
+  tab = open_tab("/?stack=basketball-ping_pong&lean=20")
+  drop_and_skip(tab)
+  expect named(tab) == "porch barn pump windmill scarecrow"
+  expect tab.texts(css(".tale .line")) == [
+    "That pea got higher than the porch roof without so much as a good morning.",
+    "It got higher than the barn, and the cows all quit chewing.",
+    "It went past the pump, and didn't stop for a drink.",
+    "It climbed higher than the windmill like it was late for supper.",
+    "It went past the scarecrow, and scared him for a change.",
+  ]
+  expect tab.texts(css(".ending"))
+    == ["It got 118 feet up, and came down 101 feet to the east. And that's the honest truth."]
+}
