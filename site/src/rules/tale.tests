@@ -26,6 +26,26 @@ test "each sentence names its own landmark and no other" (voice: Voice) {
   }
 }
 
+// The ways to say that one thing is as high as another, wherever the two are.
+const heights: List<Text> = ["higher than", "as high as", "above", "outgrew", "looked down on"]
+
+// The words that may come between one of those and the target.
+const titles = "the old tucker boy's bald professor's"
+
+// Words that would put the pea at the target, even in the joke.
+const nearness = "by past pass passed passing over overtook beyond through across cleared topped"
+  + " reached touched brushed hit"
+
+test "a line for a target compares the pea's height with it, and never puts the pea there" {
+  target = Target.all[each(0..Target.all.size)]
+  line = wording.sentence(:rose_past(target), each(Voice.dry, Voice.grand))
+  words = line.lower_ascii().replace(",", "").replace(".", "").words().list()
+  named_at = words.find(target.name) else panic("a line names its target")
+  lead = words[..named_at].filter(word => not titles.words().list().has(word)).join(" ")
+  expect heights.any(height => lead.ends_with(height))
+  expect words.filter(word => nearness.words().list().has(word)) == []
+}
+
 test "the opening and the ending name no landmark" (balls: List<Ball>, lean: Lean) {
   tale = Tale.of(Drop(Stack.of(balls), lean))
   expect landmarks_named(tale.opening + tale.ending).is_empty()

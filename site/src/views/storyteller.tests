@@ -1,6 +1,8 @@
 import test_tabs { BrowserTab, css, open_tab, wait }
 
 import ../helpers { altimeter, build_the_best, drop_and_skip, pick, press_drop }
+import ../rules/landmarks { Target }
+import ../rules/wording { Voice }
 
 with test_tabs
 
@@ -76,4 +78,24 @@ test "a pea goes past what's on its way, and only gets higher than the rest" {
   ]
   expect tab.texts(css(".ending"))
     == ["It got 118 feet up, and came down 101 feet to the east. And that's the honest truth."]
+}
+
+// rules/tale.tests checks that each of these twenty lines speaks only of height.
+test "a pea that comes near no target is told as getting as high as each, in either voice" {
+  (lean, voice, feet, landmarks): (Str, Voice, Str, Str) = each(
+    (
+      "-10",
+      :dry,
+      "5,536",
+      "porch barn windmill pine steeple kite geese haystack mountain balloon bridge clouds",
+    ),
+    ("0", :grand, "5,623", "porch barn windmill pine steeple kite geese mountain balloon clouds"),
+  )
+
+  tab = open_tab("/?stack=rubber_bands-bowling-croquet-jacks-marble&lean={lean}")
+  drop_and_skip(tab)
+  expect named(tab) == landmarks and tab.has_text(css(".ending"), "It got {feet} feet up")
+  expect tab.texts(css(".tale .line")).filter(line => not line.starts_with("It went past"))
+    == Target.all.map(target => "{wording.sentence(:rose_past(target), voice)}")
+  expect tab.texts(css(".score")) == ["10 cleared · 0 ribbons"]
 }
