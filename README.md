@@ -18,9 +18,8 @@ It's HTML and SVG, written in Stet, whose pages are experimental. It has only be
 
 ## Open questions for the owner
 
-1. **Has the pea passed a landmark when it gets as high?** It has here, wherever it is. So Aunt Tabitha says "It went by the windmill" of a pea that's flying the other way. She could speak only of height, or the pea could have to get as far out too.
-2. **Is the twelfth knock the right one to jam at?** The brief has no jams, but a rattle needs some limit. 101,339 of the 108,385 stacks jam, though only 14 of the 1,586 that run heavy to light. With a limit of fifty, about 14,000 would clear a different number of targets.
-3. **Should a height be measured from the ground?** It is, so on a first drop, a pea that only slides off a tall stack gets both "That pea never rose an inch" and "7 ft, a new record". Such a drop could count for nothing.
+1. **Is the twelfth knock the right one to jam at?** The brief has no jams, but a rattle needs some limit. 101,339 of the 108,385 stacks jam, though only 14 of the 1,586 that run heavy to light. With a limit of fifty, about 14,000 would clear a different number of targets.
+2. **Should a height be measured from the ground?** It is, so on a first drop, a pea that only slides off a tall stack gets both "That pea never rose an inch" and "7 ft, a new record". Such a drop could count for nothing.
 
 ## The rules that it keeps
 
@@ -48,7 +47,7 @@ The rules are in site/src/rules. The drawings are in art/, the rest of the marku
 - Proved: each landmark line of a tale is the sentence for something that the pea's flight had reached at that nanosecond. It hadn't a nanosecond earlier, nor at any whole millisecond before. The lines are in the order of those moments, and none is told twice.
 - Proved: no landmark that the pea had reached at a whole millisecond is left out. The part that's told by a given moment is exactly the lines up to that moment.
 - Where that stops: the claims and the code share one formula for the flight and one test for being inside a ring, and the claims don't look at every moment between two milliseconds.
-- Only tested: that the heights, the places and the rings are passed when algebra says and in its order, even by a pea that's in and out of a ring within a millisecond. Also that each sentence names its own landmark and no other, that her opening and ending name none, and the figures in her ending.
+- Only tested: that the heights, the places and the rings are passed when algebra says and in its order, even by a pea that's in and out of a ring within a millisecond. Also that each sentence names its own landmark and no other, that a target's speaks of height alone, that her opening and ending name none, and the figures in her ending.
 
 **The record is what the pea earned** (record.stet, app.stet).
 - Proved: counting a drop makes the record the greater of what it was and the pea's peak in whole feet, and keeps the stack and the lean that first got there. If the peak is above the ground, which is only tested, a raised record is a height that the flight really reached.
@@ -64,7 +63,8 @@ All that the page draws is only tested, as are the facts that every ring can be 
 - The millstone tips to face the stack, so every collision is along the stack's line. Gravity is left out while the balls are knocking. Of two collisions at the very same moment, the lower comes first.
 - A knock is as lively as the duller of its two balls. A light ball under a heavy one could rattle forever, so two things jam together at their twelfth knock. Most tall stacks jam.
 - Once the stack has parted, nothing collides again. The balls pass in front of the scenery and of each other, and stay where they land. The spent ones are drawn spilling aside, which is only for show.
-- The pea passes a target when its center gets as high, and a place on the ground when it gets as far. It wins a ring when its center is inside, however briefly. Each is told once, and not again on the way down.
+- The pea passes a target when its center gets as high, wherever it is. So Aunt Tabitha speaks only of its height, and never says that it went by or over the target, or touched it.
+- The pea passes a place on the ground when it gets as far. It wins a ring when its center is inside, however briefly. Each landmark is told once, and not again on the way down.
 - A drop counts as soon as it's let go, even if it's skipped or the page is closed, but what it won isn't shown until it's over. With reduced motion, every drop is skipped.
 
 ## Stet's parts

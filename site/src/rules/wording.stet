@@ -14,27 +14,28 @@ pub fn sentence(sight: Sight, voice: Voice) -> Str {
   }
 }
 
+// The pea may be a long way from the target, so these speak of height alone.
 table rising(target: Target, voice: Voice) -> Str {
-  :porch    | :dry   => "That pea cleared the porch roof without so much as a good morning."
-  :porch    | :grand => "Up went the pea, over the porch roof, whistling as it went."
-  :barn     | :dry   => "It topped the barn, and the cows all quit chewing."
+  :porch    | :dry   => "That pea got higher than the porch roof without so much as a good morning."
+  :porch    | :grand => "Up went the pea, higher than the porch roof, whistling as it went."
+  :barn     | :dry   => "It got higher than the barn, and the cows all quit chewing."
   :barn     | :grand => "It rose higher than the barn, and the hens laid square eggs for a week."
-  :windmill | :dry   => "It went by the windmill like it was late for supper."
-  :windmill | :grand => "It passed the windmill, which turned backward out of pure surprise."
+  :windmill | :dry   => "It climbed higher than the windmill like it was late for supper."
+  :windmill | :grand => "It got higher than the windmill, which turned backward out of pure surprise."
   :pine     | :dry   => "It outgrew the old pine, which had three hundred years' head start."
   :pine     | :grand => "It shot above the old pine, and the squirrels took off their hats."
   :steeple  | :dry   => "It rose above the steeple, and the parson lost his place."
-  :steeple  | :grand => "It sailed past the steeple, nearer to heaven than any of us."
-  :kite     | :dry   => "It passed the Tucker boy's kite, and didn't need a string."
-  :kite     | :grand => "It left the Tucker boy's kite looking like a postage stamp."
+  :steeple  | :grand => "It sailed higher than the steeple, nearer to heaven than any of us."
+  :kite     | :dry   => "It flew higher than the Tucker boy's kite, and didn't need a string."
+  :kite     | :grand => "It rose above the Tucker boy's kite, and left it looking like a postage stamp."
   :geese    | :dry   => "It got above the geese, who asked it the way south."
-  :geese    | :grand => "It overtook the geese, and they voted to follow it."
+  :geese    | :grand => "It flew higher than the geese, and they voted to follow it."
   :mountain | :dry   => "It looked down on Bald Mountain, and saw where the name came from."
   :mountain | :grand => "It climbed higher than Bald Mountain, and grew a beard of frost."
-  :balloon  | :dry   => "It passed the Professor's balloon, and he checked his instruments twice."
+  :balloon  | :dry   => "It got higher than the Professor's balloon, and he checked his instruments twice."
   :balloon  | :grand => "It went above the Professor's balloon, and he gave up science on the spot."
-  :clouds   | :dry   => "And then it reached the clouds. One whole mile, or I'm a teapot."
-  :clouds   | :grand => "And then, a full mile up, that little pea touched the clouds."
+  :clouds   | :dry   => "And then it got as high as the clouds. One whole mile, or I'm a teapot."
+  :clouds   | :grand => "And then, a full mile up, that little pea was as high as the clouds."
 }
 
 table ringing(target: Target) -> Str {
