@@ -1,6 +1,6 @@
 import test_tabs { BrowserTab, css, open_tab, wait }
 
-import ./helpers { build_the_best, drop_and_skip, pick, press_drop, stacked }
+import ./helpers { altimeter, build_the_best, drop_and_skip, pick, press_drop, stacked }
 
 with test_tabs
 
@@ -119,6 +119,49 @@ test "the last ribbon is celebrated" {
   tab.type("Lean", "10")
   drop_and_skip(tab)
   expect tab.is_visible("That's every ribbon in the county. Nobody will ever believe you.")
+}
+
+const thud = "Thud. That pea never rose an inch, and I won't say it did."
+
+// Its pea starts over 9 feet up. It slides off at 8° west, and rises 0.03 of an inch when upright.
+const dud_stack = "pumpkin-rubber_bands-bowling-croquet-cannonball"
+
+test "a dud has no height and sets no record, but keeps its trail, its tip and its replay" {
+  set_time_limit(2m)
+  tab = open_tab("/?stack={dud_stack}&lean={each(-16, 0)}")
+  tab.set_frame_rate(10)
+  press_drop(tab)
+  while tab.is_visible("Skip ahead") {
+    expect altimeter(tab) == []
+    wait(100ms)
+  }
+
+  expect tab.texts(css(".ending, .subtitle")) == [thud, thud]
+  expect altimeter(tab) == [] and not tab.is_visible("A new record!")
+  expect score(tab) == "0 cleared · 0 ribbons"
+  expect tab.count(css(".trail.latest")) == 1 and tab.has_text(css(".tip"), "outweighs")
+  tab.click("Slow replay")
+  wait(2s)
+  expect tab.has_text(css(".caption"), "Knock ")
+  tab.reload()
+  expect score(tab) == "0 cleared · 0 ribbons"
+}
+
+test "a pea that rises just over an inch sets a record, which a taller dud doesn't beat" {
+  tab = open_tab("/?stack=rubber_bands-bowling-pumpkin&lean=16")
+  drop_and_skip(tab)
+  expect tab.texts(css(".ending"))
+    == ["It got 6 feet up, and came down 3 feet to the east. Even I can't stretch that."]
+  expect altimeter(tab) == ["6 ft"] and tab.is_visible("A new record!")
+
+  pick(tab, ["Rubber-band ball", "Bowling ball"])
+  pick(tab, ["Rubber-band ball", "Bowling ball", "Croquet ball", "Cannonball"])
+  tab.type("Lean", "0")
+  drop_and_skip(tab)
+  expect not tab.is_visible("A new record!") and tab.texts(css(".ending")) == [thud]
+  tab.click("Record: 6 ft")
+  expect stacked(tab) == ["Pea", "Prize pumpkin", "Bowling ball", "Rubber-band ball"]
+  expect tab.is_visible("8.0° east")
 }
 
 test "starting over asks first" {
