@@ -164,6 +164,25 @@ test "a pea that rises just over an inch sets a record, which a taller dud doesn
   expect tab.is_visible("8.0° east")
 }
 
+// These peas rise 0.89, 0.99996, 1.00003 and 1.10 inches. No drop is nearer than the middle two.
+test "whatever is saved, the tale, the picture and the record agree on whether a drop is a dud" {
+  set_time_limit(3m)
+  (query, is_dud): (Str, Bool) = each(
+    ("stack=rubber_bands-bowling-pumpkin&lean=20", true),
+    ("stack=rubber_bands-ping_pong-marble-golf-pumpkin&lean=-22", true),
+    ("stack=cannonball-croquet-basketball-jacks-rubber_bands&lean=-1", false),
+    ("stack=rubber_bands-bowling-pumpkin&lean=16", false),
+  )
+
+  before: Str? = each(none, some(`{"feet": 1, "ribbons": ["kite", "barn"]}`), some("unreadable"))
+  tab = open_tab("/?{query}")
+  tab.store(:local, "record", before)
+  drop_and_skip(tab)
+  expect tab.has_text(css(".ending"), thud) == is_dud and altimeter(tab).is_empty() == is_dud
+  expect tab.is_visible("A new record!") == not is_dud
+  expect (tab.stored(:local, "record") == before) == is_dud
+}
+
 test "starting over asks first" {
   tab = open_tab("/")
   drop_and_skip(tab)

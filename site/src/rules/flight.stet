@@ -50,6 +50,9 @@ pub fn Flight.peak_time(self) -> Size { to_ms(@velocity.y / gravity + 0.0005) }
 pub fn Flight.peak(self) -> Point { @at(@peak_time()) }
 pub fn Flight.landing(self) -> Point { @at(@duration) }
 
+// A dud rises less than an inch above where it began.
+pub fn Flight.is_dud(self) -> Bool { @peak().y - @start.y < 1.0 / 12.0 }
+
 // How far out and how high the ball has been by this time.
 pub fn Flight.reach(self, ms: Size) -> Point {
   Point { x: @at(ms).x, y: @at(min(ms, @peak_time())).y }

@@ -20,8 +20,9 @@ pub fn Record.has_cleared(self, target: Target) -> Bool { @feet >= target.height
 pub fn Record.cleared_count(self) -> Int { Target.all.count(target => @has_cleared(target)) }
 pub fn Record.ribbon_count(self) -> Int { Target.all.count(target => @ribbons.has(target)) }
 
-// Counts the drop that this tale is of.
+// Counts the drop that this tale is of. A dud is never counted.
 pub fn Record.add(edit self, tale: Tale) {
+  proved require not tale.pea.is_dud()
   spec pea = tale.pea
 
   // The record is the tallest bounce so far, with the stack and the lean that first made it.

@@ -19,7 +19,7 @@ test "the targets that are cleared are those that the storyteller says the pea r
 ) {
   tale = tale_of(balls.sorted_by(ball => -ball.weight), lean)
   var record = Record {}
-  record.add(tale)
+  if not tale.pea.is_dud() { record.add(tale) }
   for target in Target.all {
     expect record.has_cleared(target) == tale.tells(:rose_past(target))
   }

@@ -4,6 +4,8 @@ import ./flight { Flight, Point, nanos_per_ms, whole_feet }
 import ./sightings { Sight, Sighting, really_happened }
 import ./wording { Voice }
 
+const thud = "Thud. That pea never rose an inch, and I won't say it did."
+
 pub data Line { sighting: Sighting, text: Text }
 
 pub type Tale {
@@ -29,6 +31,8 @@ pub type Tale {
   // She leaves none out, and tells none twice.
   claim sightings.leaves_none_out(@pea, @lines.map(line => line.sighting))
   claim sightings.repeats_none(@lines.map(line => line.sighting))
+  // A dud ends with a thud, and no other drop does.
+  claim (@ending == thud) == @pea.is_dud()
 
 spec fn is_no_boast(sight: Sight, pea: Point) -> Bool {
   match sight {
@@ -93,9 +97,7 @@ fn opening(drop: Drop) -> Text {
 }
 
 fn ending(pea: Flight, passed_nothing: Bool) -> Text {
-  if pea.velocity.y <= 0.0 {
-    return "Thud. That pea never rose an inch, and I won't say it did."
-  }
+  if pea.velocity.y <= 0.0 { return thud }
 
   (height, east) = (feet(pea.peak().y), pea.landing().x)
   side = if east < 0.0 { "west" } else { "east" }

@@ -69,3 +69,17 @@ test "she admits it when the pea only slides off" {
   pea = Flight(Point { x: 1.0, y: 5.0 }, Point { x: 4.0, y: -0.8 }, 0.25)
   expect ending(pea, true) == "Thud. That pea never rose an inch, and I won't say it did."
 }
+
+// A pea that's thrown up at v feet a second rises v² / 64 feet.
+test "she says Thud just when the pea rises less than an inch, and then names no landmark" (
+  balls: List<Ball>,
+  lean: Lean,
+) {
+  // Few stacks are duds, unless they have a heavy ball on top.
+  for stack in [Stack.of(balls), Stack.of(balls.sorted_by(ball => ball.weight))] {
+    tale = Tale.of(Drop(stack, lean))
+    inches = 12.0 * max(tale.pea.velocity.y, 0.0).powi(2) / 64.0
+    expect tale.ending.starts_with("Thud") == (inches < 1.0)
+    if inches < 1.0 { expect tale.lines.is_empty() }
+  }
+}
