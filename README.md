@@ -19,7 +19,6 @@ It's HTML and SVG, written in Stet, whose pages are experimental. It has only be
 ## Open questions for the owner
 
 1. **Is the twelfth knock the right one to jam at?** The brief has no jams, but a rattle needs some limit. 101,339 of the 108,385 stacks jam, though only 14 of the 1,586 that run heavy to light. With a limit of fifty, about 14,000 would clear a different number of targets.
-2. **Should a height be measured from the ground?** It is, so on a first drop, a pea that only slides off a tall stack gets both "That pea never rose an inch" and "7 ft, a new record". Such a drop could count for nothing.
 
 ## The rules that it keeps
 
@@ -49,6 +48,10 @@ The rules are in site/src/rules. The drawings are in art/, the rest of the marku
 - Where that stops: the claims and the code share one formula for the flight and one test for being inside a ring, and the claims don't look at every moment between two milliseconds.
 - Only tested: that the heights, the places and the rings are passed when algebra says and in its order, even by a pea that's in and out of a ring within a millisecond. Also that each sentence names its own landmark and no other, that a target's speaks of height alone, that her opening and ending name none, and the figures in her ending.
 
+**The tale, the picture and the record agree on a dud** (flight.stet, tale.stet, record.stet).
+- Proved: a dud ends with her "Thud" line, no other drop does, and a dud is never counted toward the record or the ribbons.
+- Only tested: that a dud is just a pea that rises less than an inch, since the claims and the code share that test. Also that the picture shows no height or praise for a dud, and that what's saved isn't touched.
+
 **The record is what the pea earned** (record.stet, app.stet).
 - Proved: counting a drop makes the record the greater of what it was and the pea's peak in whole feet, and keeps the stack and the lean that first got there. If the peak is above the ground, which is only tested, a raised record is a height that the flight really reached.
 - Proved: counting a drop never takes a ribbon away, and gives one for just the rings in its tale. The page calls `prizes.forget` only after the player has said yes, though proofs about a page's handlers are experimental.
@@ -65,7 +68,8 @@ All that the page draws is only tested, as are the facts that every ring can be 
 - Once the stack has parted, nothing collides again. The balls pass in front of the scenery and of each other, and stay where they land. The spent ones are drawn spilling aside, which is only for show.
 - The pea passes a target when its center gets as high, wherever it is. So Aunt Tabitha speaks only of its height, and never says that it went by or over the target, or touched it.
 - The pea passes a place on the ground when it gets as far. It wins a ring when its center is inside, however briefly. Each landmark is told once, and not again on the way down.
-- A drop counts as soon as it's let go, even if it's skipped or the page is closed, but what it won isn't shown until it's over. With reduced motion, every drop is skipped.
+- A drop is a dud if the pea rises less than an inch above where it left the stack. It ends with a "Thud", has no height, and changes nothing that's saved, but it has its trail, its tip and its slow replay. Every other drop's height is measured from the ground.
+- A drop that isn't a dud counts as soon as it's let go, even if it's skipped or the page is closed, but what it won isn't shown until it's over. With reduced motion, every drop is skipped.
 
 ## Stet's parts
 

@@ -18,6 +18,7 @@ pub var is_new_record = false
 
 // A drop is saved as soon as it's let go, since the page may be closed before the pea lands.
 pub fn count(tale: Tale) {
+  if tale.pea.is_dud() { return }
   @before_drop = @saved.change(it => {
     before = copy it
     it.add(tale)
@@ -27,6 +28,11 @@ pub fn count(tale: Tale) {
 
 // Shows what the drop that was counted has won. Another tab may have changed the record since.
 pub fn award(tale: Tale) {
+  if tale.pea.is_dud() {
+    @is_new_record = false
+    return
+  }
+
   before = @before_drop.take() else panic("a drop is counted before it's awarded")
   feet = whole_feet(tale.pea.peak().y)
   @is_new_record = feet > before.feet and feet == @record.feet

@@ -97,7 +97,7 @@ fn opening(drop: Drop) -> Text {
 }
 
 fn ending(pea: Flight, passed_nothing: Bool) -> Text {
-  if pea.velocity.y <= 0.0 { return thud }
+  if pea.is_dud() { return thud }
 
   (height, east) = (feet(pea.peak().y), pea.landing().x)
   side = if east < 0.0 { "west" } else { "east" }

@@ -37,7 +37,9 @@ pub view Stage() {
       if game.latest is some(played) { <Trail pea={played.pea()}/> }
       <Balls/>
     </svg>
-    if game.latest is some(played) and game.scene is (:flying(_) | :landed) {
+    if game.latest is some(played)
+        and game.scene is (:flying(_) | :landed)
+        and not played.pea().is_dud() {
       <Altimeter pea={played.pea()}/>
     }
     <CornerButton/>
