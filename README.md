@@ -16,10 +16,6 @@ It's HTML and SVG, written in Stet, whose pages are experimental. It has only be
     stet prove
     stet release        # writes the site to site/dist
 
-## Open questions for the owner
-
-1. **Is the twelfth knock the right one to jam at?** The brief has no jams, but a rattle needs some limit. 101,339 of the 108,385 stacks jam, though only 14 of the 1,586 that run heavy to light. With a limit of fifty, about 14,000 would clear a different number of targets.
-
 ## The rules that it keeps
 
 The rules are in site/src/rules. The drawings are in art/, the rest of the markup is in views/, and the state is in the files beside those folders.
@@ -63,13 +59,14 @@ All that the page draws is only tested, as are the facts that every ring can be 
 
 - The pea is always on top, and isn't one of the five.
 - The stack falls six feet, and there's no air resistance.
-- The millstone tips to face the stack, so every collision is along the stack's line. Gravity is left out while the balls are knocking. Of two collisions at the very same moment, the lower comes first.
+- The millstone tips to face the stack, so every collision is along the stack's line. Gravity is left out while the balls are knocking. Collisions are taken in exact time order, and of two at the very same moment, the lower comes first.
 - A knock is as lively as the duller of its two balls. A light ball under a heavy one could rattle forever, so two things jam together at their twelfth knock. Most tall stacks jam.
 - Once the stack has parted, nothing collides again. The balls pass in front of the scenery and of each other, and stay where they land. The spent ones are drawn spilling aside, which is only for show.
 - The pea passes a target when its center gets as high, wherever it is. So Aunt Tabitha speaks only of its height, and never says that it went by or over the target, or touched it.
 - The pea passes a place on the ground when it gets as far. It wins a ring when its center is inside, however briefly. Each landmark is told once, and not again on the way down.
 - A drop is a dud if the pea rises less than an inch above where it left the stack. It ends with a "Thud", has no height, and changes nothing that's saved, but it has its trail, its tip and its slow replay. Every other drop's height is measured from the ground.
 - A drop that isn't a dud counts as soon as it's let go, even if it's skipped or the page is closed, but what it won isn't shown until it's over. With reduced motion, every drop is skipped.
+- A record that's already saved is kept as it is, even if its stack would now give another height or be a dud.
 
 ## Stet's parts
 

@@ -183,6 +183,17 @@ test "whatever is saved, the tale, the picture and the record agree on whether a
   expect (tab.stored(:local, "record") == before) == is_dud
 }
 
+test "a record that's already saved is kept, even though its stack is a dud" {
+  tab = open_tab("/")
+  balls = `["pumpkin", "rubber_bands", "bowling", "croquet", "cannonball"]`
+  tab.store(:local, "record", "\{\"feet\": 9, \"balls\": {balls}, \"lean\": -16}")
+  tab.click("Record: 9 ft")
+  drop_and_skip(tab)
+  expect tab.texts(css(".ending")) == [thud] and not tab.is_visible("A new record!")
+  tab.reload()
+  expect score(tab) == "Record: 9 ft, 0 cleared · 0 ribbons"
+}
+
 test "starting over asks first" {
   tab = open_tab("/")
   drop_and_skip(tab)
