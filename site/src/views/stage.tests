@@ -29,3 +29,25 @@ test "a ring turns blue as the pea goes through it, and stays so" {
   expect tab.texts(css(".won text")) == ["Clouds, 5,280 ft"]
   expect tab.has_text(css(".subtitle"), "It got 5,536 feet up")
 }
+
+test "the focus goes from Skip ahead to Back to the stack, and from there to the next drop" {
+  tab = open_tab("/")
+  tab.press_in("Let ’er drop!", "enter")
+  tab.press_in("Skip ahead", each("enter", "space"))
+  expect tab.is_focused("Back to the stack")
+  tab.press("enter")
+  expect tab.is_focused("Let ’er drop!") and tab.count(css(".trail.earlier")) == 0
+}
+
+test "a pea that lands by itself moves the focus only if it's on Skip ahead" {
+  set_time_limit(2m)
+  tab = open_tab("/")
+  tab.set_frame_rate(10)
+  tab.press_in("Let ’er drop!", "enter")
+  tab.focus("Skip ahead")
+  wait(7s)
+  expect tab.is_focused("Back to the stack")
+  tab.press_in("Let ’er drop!", "enter")
+  wait(7s)
+  expect tab.is_visible("Back to the stack") and tab.is_focused("Let ’er drop!")
+}
