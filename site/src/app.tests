@@ -1,6 +1,6 @@
-import test_tabs { css, open_tab, wait }
+import test_tabs { BrowserTab, css, open_tab, role, wait }
 
-import ./helpers { drawn_at, drop_and_skip, measured, pick, stacked }
+import ./helpers { drawn_at, drop_and_skip, measured, pick, press_drop, stacked }
 
 with test_tabs
 
@@ -60,6 +60,38 @@ test "the page fits a phone and a tablet" {
   expect not tab.overflows_horizontally(css("html"))
   tab.click("Slow replay")
   expect not tab.overflows_horizontally(css("dialog"))
+}
+
+// The names of the buttons that Tab comes to, so that one that's added later is tried too.
+fn buttons(tab: BrowserTab) -> List<Text> {
+  var names = List<Text>()
+  tab.focus("Let ’er drop!")
+  loop {
+    tab.press("tab")
+    if tab.count(css("button:focus")) == 1 { names.push(tab.name_of(css(":focus"))) }
+    if tab.is_focused("Let ’er drop!") { return names }
+  }
+}
+
+test "whichever button is pressed, in mid-drop or after it, the keyboard still has a place" {
+  set_time_limit(5m)
+  is_over = each(false, true)
+  tab = open_tab("/")
+  tab.set_frame_rate(4)
+  if is_over { drop_and_skip(tab) } else { press_drop(tab) }
+  names = buttons(tab)
+  expect names.size == tab.count(css("button"))
+  var lost = List<Text>()
+  for name in names {
+    tab.store(:local, "record", none)
+    tab.store(:local, "muted", none)
+    tab.visit("/")
+    if is_over { drop_and_skip(tab) } else { press_drop(tab) }
+    tab.press_in(role(:button, name), "enter")
+    if tab.count(css(":focus")) == 0 { lost.push(name) }
+  }
+
+  expect lost == []
 }
 
 test "nothing that's clicked at random breaks the page" {

@@ -51,3 +51,23 @@ test "a pea that lands by itself moves the focus only if it's on Skip ahead" {
   wait(7s)
   expect tab.is_visible("Back to the stack") and tab.is_focused("Let ’er drop!")
 }
+
+// The window is too short to show both the corner button and the one that drops the stack.
+test "handing the focus on never scrolls the page" {
+  set_time_limit(2m)
+  tab = open_tab("/")
+  tab.resize(390, 300)
+  tab.set_frame_rate(10)
+  press_drop(tab)
+  tab.focus("Skip ahead")
+  tab.scroll_by(css(".picture"), 0.0, each(0.0, 2000.0))
+  wait(500ms)
+  top = tab.bounding_box(css("h1")).y
+  if each(true, false) { tab.press("enter") }
+  wait(7s)
+  expect tab.is_focused("Back to the stack") and tab.bounding_box(css("h1")).y == top
+  tab.press("enter")
+  wait(1s)
+  expect tab.is_focused("Let ’er drop!") and tab.bounding_box(css("h1")).y == top
+  expect not (0.0 <= tab.bounding_box("Let ’er drop!").y < 300.0)
+}
