@@ -53,7 +53,7 @@ The rules are in site/src/rules. The drawings are in art/, the rest of the marku
 - Proved: counting a drop never takes a ribbon away, and gives one for just the rings in its tale. The page calls `prizes.forget` only after the player has said yes, though proofs about a page's handlers are experimental.
 - Only tested: that the page saves each drop as it's let go, and praises it only for what it won, whatever another tab does. A saved record that's edited by hand is believed.
 
-All that the page draws is only tested, as are the facts that every ring can be won and that the address keeps the stack. No test listens to the sound.
+All that the page draws is only tested, as are the facts that every ring can be won, that the address keeps the stack, and that no button loses the keyboard's place. No test listens to the sound.
 
 ## Where the brief is silent
 
@@ -67,6 +67,7 @@ All that the page draws is only tested, as are the facts that every ring can be 
 - A drop is a dud if the pea rises less than an inch above where it left the stack. It ends with a "Thud", has no height, and changes nothing that's saved, but it has its trail, its tip and its slow replay. Every other drop's height is measured from the ground.
 - A drop that isn't a dud counts as soon as it's let go, even if it's skipped or the page is closed, but what it won isn't shown until it's over. With reduced motion, every drop is skipped.
 - A record that's already saved is kept as it is, even if its stack would now give another height or be a dud.
+- If "Skip ahead" has the focus when a drop ends, "Back to the stack" gets it, and pressing that gives it to "Let ’er drop!". A ball's "Put back" button leaves it on the stack's panel. A focus that's anywhere else stays there, and none of this scrolls the page.
 
 ## Stet's parts
 

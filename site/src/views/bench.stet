@@ -45,7 +45,8 @@ pub view StackList() {
     game.set_stack(Stack.of(order.reversed()))
   }
 
-  <section class="panel pile">
+  // The tabindex gives this the focus when a ball that's put back takes its button with it.
+  <section class="panel pile" tabindex="-1">
     <header>
       <h2>"Your stack"</h2>
       <small class="tally">

@@ -32,7 +32,12 @@ pub view Controls() {
       />
     </label>
     // This is never quite disabled, so that it keeps the keyboard's focus for the next drop.
-    <button class="primary let-go" aria-disabled={game.scene.is_under_way()} on.click={let_go()}>
+    <button
+      id="let-go"
+      class="primary let-go"
+      aria-disabled={game.scene.is_under_way()}
+      on.click={let_go()}
+    >
       "Let ’er drop!"
     </button>
     <button disabled={game.latest is none} on.click={open_replay()}>

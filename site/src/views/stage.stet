@@ -1,4 +1,5 @@
 // The picture of the yard and the sky above it.
+import browser
 import icons { Icon }
 
 import ../art/ball_art
@@ -47,14 +48,22 @@ pub view Stage() {
   </div>
 }
 
+fn back_to_stack() {
+  game.look_at_stack()
+  document.element("button#let-go").focus(prevent_scroll: true)
+}
+
+// One button does both jobs, so that if it has the focus when the drop ends, it keeps it.
 view CornerButton() {
-  if game.scene.is_under_way() {
-    <button class="corner small" on.click={game.finish()}>
-      <Icon name={icons.fast_forward}/>"Skip ahead"
-    </button>
-  } else if lookout.goal != close_up or game.scene == :landed {
-    <button class="corner small" on.click={game.look_at_stack()}>
-      <Icon name={icons.zoom_in}/>"Back to the stack"
+  live skips = game.scene.is_under_way()
+
+  if game.scene != :poised or lookout.goal != close_up {
+    <button class="corner small" on.click={if @skips { game.finish() } else { back_to_stack() }}>
+      if @skips {
+        <Icon name={icons.fast_forward}/>"Skip ahead"
+      } else {
+        <Icon name={icons.zoom_in}/>"Back to the stack"
+      }
     </button>
   }
 }

@@ -52,11 +52,13 @@ test "a pea that lands by itself moves the focus only if it's on Skip ahead" {
   expect tab.is_visible("Back to the stack") and tab.is_focused("Let ’er drop!")
 }
 
-// The window is too short to show both the corner button and the one that drops the stack.
+// The window is too short to show both the corner button and the one that drops the stack. There's
+// a record already, since the first one makes the masthead taller, which moves the page a pixel.
 test "handing the focus on never scrolls the page" {
   set_time_limit(2m)
   tab = open_tab("/")
   tab.resize(390, 300)
+  tab.store(:local, "record", `{"feet": 100}`)
   tab.set_frame_rate(10)
   press_drop(tab)
   tab.focus("Skip ahead")
