@@ -1,4 +1,4 @@
-import test_tabs { BrowserTab, css, open_tab, wait }
+import test_tabs { BrowserTab, css, open_tab, role, wait }
 
 import ./helpers { altimeter, build_the_best, drop_and_skip, pick, press_drop, stacked }
 
@@ -192,6 +192,32 @@ test "a record that's already saved is kept, even though its stack is a dud" {
   expect tab.texts(css(".ending")) == [thud] and not tab.is_visible("A new record!")
   tab.reload()
   expect score(tab) == "Record: 9 ft, 0 cleared · 0 ribbons"
+}
+
+test "no other control lowers the record or takes a ribbon away" {
+  set_time_limit(2m)
+  tab = open_tab("/?stack=rubber_bands-bowling-croquet-jacks-marble&lean=10")
+  drop_and_skip(tab)
+  won = "Record: 5,536 ft, 10 cleared · 1 ribbon"
+  for control in [
+    "Slow replay",
+    "Close",
+    "How to play",
+    "Got it",
+    "Turn the sound off",
+    "Copy a link to this stack",
+    "Kite 450 ft , cleared",
+    "Record: 5,536 ft",
+    "How to play",
+    "Start over",
+    "Cancel",
+  ] {
+    tab.click(role(:button, control))
+    expect score(tab) == won
+  }
+
+  tab.reload()
+  expect score(tab) == won
 }
 
 test "starting over asks first" {
