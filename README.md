@@ -50,8 +50,9 @@ The rules are in site/src/rules. The drawings are in art/, the rest of the marku
 
 **The record is what the pea earned** (record.stet, app.stet).
 - Proved: counting a drop makes the record the greater of what it was and the pea's peak in whole feet, and keeps the stack and the lean that first got there. If the peak is above the ground, which is only tested, a raised record is a height that the flight really reached.
-- Proved: counting a drop never takes a ribbon away, and gives one for just the rings in its tale. The page calls `prizes.forget` only after the player has said yes, though proofs about a page's handlers are experimental.
-- Only tested: that the page saves each drop as it's let go, and praises it only for what it won, whatever another tab does. A saved record that's edited by hand is believed.
+- Proved: counting a drop never takes a ribbon away, and gives one for just the rings in its tale.
+- Proved: no control can save anything except by counting a drop, keeping the sound's setting or forgetting the record, and the page forgets only after a yes to "Forget your record and your ribbons?". Claims about a page's handlers are experimental.
+- Only tested: that the few lines of `prizes.count` and `sound.save_muting` do just those first two jobs, and so never lower the record or take a ribbon. Also that the page saves each drop as it's let go, and praises it only for what it won, whatever another tab does. A saved record that's edited by hand is believed.
 
 All that the page draws is only tested, as are the facts that every ring can be won, that the address keeps the stack, and that no button loses the keyboard's place. No test listens to the sound.
 

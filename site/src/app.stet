@@ -4,6 +4,7 @@ import widgets/toasts
 import widgets/tooltips
 
 import ./prizes
+import ./sound
 import ./views/bench
 import ./views/controls { Controls }
 import ./views/masthead { Masthead }
@@ -12,7 +13,12 @@ import ./views/storyteller { Storyteller }
 import ./views/targets { Targets }
 
 // Forgetting the record can't be undone, so no handler does it without a yes.
-claim before prizes.forget() { dialog.confirm returned true }
+claim before prizes.forget() {
+  dialog.confirm("Forget your record and your ribbons?") returned true
+}
+
+// Nor is there a way round. Counting a drop only adds to the record, and the sound has its own key.
+claim never uses Storage.set except [prizes.count, prizes.forget, sound.save_muting]
 
 view Page() {
   <div class="light poster">

@@ -11,7 +11,10 @@ pub live is_muted = @muting.value
 // A browser allows sound only after a click or a key press, so this is made by `wake`.
 var audio: AudioContext? = none
 
-pub fn toggle() { @muting.set(not @is_muted) }
+pub fn toggle() { save_muting(not @is_muted) }
+
+// This stands alone because app.stet lets it write to storage, along with whatever it calls.
+fn save_muting(choice: Bool) { @muting.set(choice) }
 
 pub fn wake() {
   if @audio is none and window.supports("AudioContext") { @audio = AudioContext() }
