@@ -42,7 +42,7 @@ The rules are in site/src/rules. The drawings are in art/, the rest of the marku
 - Proved: each landmark line of a tale is the sentence for something that the pea's flight had reached at that nanosecond. It hadn't a nanosecond earlier, nor at any whole millisecond before. The lines are in the order of those moments, and none is told twice.
 - Proved: no landmark that the pea had reached at a whole millisecond is left out. The part that's told by a given moment is exactly the lines up to that moment.
 - Where that stops: the claims and the code share one formula for the flight and one test for being inside a ring, and the claims don't look at every moment between two milliseconds.
-- Only tested: that the heights, the places and the rings are passed when algebra says and in its order, even by a pea that's in and out of a ring within a millisecond. Also that each sentence names its own landmark and no other, that a target's speaks of height alone, that her opening and ending name none, and the figures in her ending.
+- Only tested: that the heights, the places and the rings are passed when algebra says and in its order, even by a pea that's in and out of a ring within a millisecond. Also that each sentence names its own landmark and no other, that her opening and ending name none, that each line for a target speaks of height alone, and the figures in her ending.
 
 **The tale, the picture and the record agree on a dud** (flight.stet, tale.stet, record.stet).
 - Proved: a dud ends with her "Thud" line, no other drop does, and a dud is never counted toward the record or the ribbons.
