@@ -56,6 +56,27 @@ The rules are in site/src/rules. The drawings are in art/, the rest of the marku
 
 All that the page draws is only tested, as are the facts that every ring can be won, that the address keeps the stack, and that no button loses the keyboard's place. No test listens to the sound.
 
+## The dares
+
+A dare has terms, which don't count the pea, and a goal. All are open from the start, and you can have one at a time.
+
+| Dare | Terms | Goal |
+|-|-|-|
+| Lone hand | One ball at most | Hit the barn's ring |
+| Two's company | Two balls at most | Clear the steeple |
+| Pocketful | One pound at most, in all | Hit the pine's ring |
+| Pumpkin pie | Use the pumpkin | Clear the geese |
+| Needle in the haystack | Use the yarn | Come down 88 to 92 feet west |
+| Topsy-turvy | The ping-pong ball at the bottom | Clear the kite |
+| Noon express | Three balls at most | Come down 415 to 425 feet east |
+| Big gun | Use the cannonball | Hit the mountain's ring |
+
+- Taking a dare leaves the stack and the lean alone, and shows its goal in the picture. Taking one or putting it down ends a drop under way, and clears the verdict.
+- A drop tries only the dare that you had when you let go. In place of a tip, it gets the first verdict that fits: "Against the terms", "A dud", "Dare won!", or how far it missed. It counts toward the record and the ribbons like any other.
+- Heights and landings are judged by the whole feet in her ending. Both ends of a landing's range win, and a miss is measured from the nearer. A ring is hit just as for a ribbon, and missed by the closest that the pea's center came to its edge, to the nearest foot but at least 1.
+- Each dare keeps its best try: the first win, or else the miss with the smallest figure, the earlier on a tie. Duds and drops against the terms aren't tries. A try is saved when it's let go and shown once it's over, and only a yes to "Start over" loses it.
+- The address and the copied link name your dare, and opening them takes it. An unknown dare is ignored.
+
 ## Where the brief is silent
 
 - The pea is always on top, and isn't one of the five.
@@ -68,6 +89,7 @@ All that the page draws is only tested, as are the facts that every ring can be 
 - A drop is a dud if the pea rises less than an inch above where it left the stack. It ends with a "Thud", has no height, and changes nothing that's saved, but it has its trail, its tip and its slow replay. Every other drop's height is measured from the ground.
 - A drop that isn't a dud counts as soon as it's let go, even if it's skipped or the page is closed, but what it won isn't shown until it's over. With reduced motion, every drop is skipped.
 - A record that's already saved is kept as it is, even if its stack would now give another height or be a dud.
+- The tip says "Now lean it" only if the stack was dropped upright, and hasn't been leaned since.
 - If "Skip ahead" has the focus when a drop ends, "Back to the stack" gets it, and pressing that gives it to "Let ’er drop!". A ball's "Put back" button leaves it on the stack's panel. A focus that's anywhere else stays there, and none of this scrolls the page.
 
 ## Stet's parts
