@@ -2,7 +2,7 @@
 import ./balls { Ball }
 import ./stack { Stack }
 
-pub fn tip(stack: Stack) -> Text {
+pub fn tip(stack: Stack, is_leaning: Bool = false) -> Text {
   dullest = stack.balls.min_by(ball => ball.bounciness)
     else return "A pea can't do it alone. Put something heavy under it."
   if first_pair_under(stack, 1) is some((lower, upper)) {
@@ -20,7 +20,8 @@ pub fn tip(stack: Stack) -> Text {
   }
 
   if dullest.bounciness < 90 { return too_dull }
-  "That's about as fine a stack as this chest can make. Now lean it, and go for the rings."
+  next = if is_leaning { "Now go for the rings." } else { "Now lean it, and go for the rings." }
+  "That's about as fine a stack as this chest can make. {next}"
 }
 
 // The lowest ball that weighs less than `times` the one on top of it, along with that one.

@@ -24,7 +24,8 @@ pub view Storyteller() {
       }
     </div>
     if game.latest is some(played) and not game.scene.is_under_way() {
-      <p class="tip"><b>"Almanac tip: "</b>{advice.tip(played.stack)}</p>
+      is_leaning = played.lean != 0 or game.lean != 0
+      <p class="tip"><b>"Almanac tip: "</b>{advice.tip(played.stack, is_leaning: is_leaning)}</p>
     }
   </section>
 }

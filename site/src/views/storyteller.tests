@@ -99,3 +99,18 @@ test "a pea that comes near no target is told as getting as high as each, in eit
     == Target.all.map(target => "{wording.sentence(:rose_past(target), voice)}")
   expect tab.texts(css(".score")) == ["10 cleared · 0 ribbons"]
 }
+
+test "the tip says to lean a stack only if it was dropped upright, and still stands so" {
+  (dropped, since, advice): (Str, Str, Str) = each(
+    ("0", "0", "Now lean it, and go for the rings."),
+    ("0", "1", "Now go for the rings."),
+    ("-1", "-1", "Now go for the rings."),
+    ("10", "0", "Now go for the rings."),
+  )
+
+  tab = open_tab("/?stack=rubber_bands-bowling-croquet-jacks-marble&lean={dropped}")
+  drop_and_skip(tab)
+  tab.type("Lean", since)
+  expect tab.texts(css(".tip"))
+    == ["Almanac tip: That's about as fine a stack as this chest can make. {advice}"]
+}
