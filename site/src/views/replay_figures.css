@@ -9,7 +9,7 @@
   list-style: none;
 }
 
-li {
+.speeds li {
   display: grid;
   flex: 0 1 4.6rem;
   grid-template: auto minmax(0.6rem, 1fr) / 1fr auto;
@@ -36,7 +36,25 @@ li {
   overflow: hidden;
   border: 1px solid var(--ink);
   border-radius: 4px;
-  background: repeating-linear-gradient(135deg, transparent 0 5px, var(--rule) 5px 7px);
 }
 
-.shares div { transition: width 0.25s }
+.shares div { box-shadow: inset -1px 0 var(--ink); transition: width 0.25s }
+
+/* What's lost is dark and striped, so that a pale ball's share can't be taken for it. */
+.lost { background: repeating-linear-gradient(135deg, var(--ink) 0 3px, var(--faded-ink) 3px 6px) }
+
+/* The baseball is the color of the page, so its share wears its red stitches. */
+.stitched { background: repeating-linear-gradient(90deg, #c7352b 0 2px, transparent 2px 5px) center / 100% 45% no-repeat }
+
+.key {
+  display: grid;
+  grid-template-columns: repeat(auto-fill, minmax(12.5em, 1fr));
+  margin: 0.3rem 0 0;
+  padding: 0;
+  font-size: clamp(0.72rem, 3vw, 0.88rem);
+  font-variant-numeric: tabular-nums;
+  list-style: none;
+}
+
+.key li { display: flex; align-items: center; gap: 0.35em; margin: 0; white-space: nowrap }
+.swatch { flex: none; width: 1em; height: 1em; border: 1px solid var(--ink); border-radius: 3px }

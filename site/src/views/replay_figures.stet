@@ -81,7 +81,7 @@ pub view SpeedBars(played: Drop, position: Size) {
   </ol>
 }
 
-// Shows which balls hold the energy, in their own colors.
+// Shows which balls hold the energy, in their own colors, with a key in the same order.
 pub view EnergyBar(played: Drop, position: Size) {
   live shares = replay.energy_shares(played.bounce, position)
 
@@ -90,13 +90,23 @@ pub view EnergyBar(played: Drop, position: Size) {
       "Energy left in the balls: "
       <b>"{@shares.sum().to_fixed(1)}%"</b> <small>" No knock ever adds any."</small>
     </p>
-    <div class="shares">
+    <div class="shares lost">
       for level, ball in played.stack.with_pea() key ball {
         <div
+          class.stitched={ball == :baseball}
           style.width="{@shares[level].round_to(1)}%"
           style.background-color={ball_art.color(ball)}
         ></div>
       }
     </div>
+    <ul class="key" aria-label="Whose energy it is">
+      for level, ball in played.stack.with_pea() key ball {
+        <li>
+          <span class="swatch" class.stitched={ball == :baseball} style.background-color={ball_art.color(ball)}></span>
+          "{ball.label} {@shares[level].to_fixed(1)}%"
+        </li>
+      }
+      <li><span class="swatch lost"></span>"Lost in the knocks"</li>
+    </ul>
   </div>
 }

@@ -51,6 +51,22 @@ test "the bars and the close-up are drawn to scale" {
   expect apart.is_near(64.0 * 16.0 / 12.0, 0.2)
 }
 
+// After two knocks, 2,200 × 0.283², 500 × 1.266² and 1 × 1² are left of the 2,701 that landed.
+test "the energy bar's key names each share, in the bar's order and its colors" {
+  tab = open_replay()
+  tab.type("Moment", "200")
+  expect tab.texts(css(".key li"))
+    == ["Basketball 6.5%", "Baseball 30.0%", "Pea 0.0%", "Lost in the knocks"]
+  for place in 1..=3 {
+    color = style(tab, ".key li:nth-child({place}) .swatch")
+    expect color.starts_with("background-color")
+    expect style(tab, ".shares :nth-child({place})").contains(color)
+  }
+
+  expect tab.texts(css(".key li:has(.stitched)")) == ["Baseball 30.0%"]
+  expect style(tab, ".shares .stitched").contains("width: 30%;")
+}
+
 test "it plays by itself, pauses, and starts again from the end" {
   tab = open_replay()
   wait(2s)
