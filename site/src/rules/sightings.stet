@@ -99,6 +99,22 @@ fn first_sighting(pea: Flight, sight: Sight) -> Sighting? {
   none
 }
 
+// The least distance from the pea's center to a point, at any moment of its flight.
+pub fn closest_approach(pea: Flight, point: Point) -> F64 {
+  var was = pea.at(0), least = pea.at(0).distance_to(point)
+  for time in 1..=pea.duration {
+    now = pea.at(time)
+    least = min(least, now.distance_to(point))
+    if nanos_to_nearest(was, now, point) is some(nanos) {
+      least = min(least, pea.at_moment((time - 1) * nanos_per_ms + nanos).distance_to(point))
+    }
+
+    was = now
+  }
+
+  least
+}
+
 // How far into a millisecond's travel the pea is nearest to a point, unless that's at either end.
 // So short a stretch of its path is as good as straight.
 fn nanos_to_nearest(from: Point, to: Point, point: Point) -> Int? {
