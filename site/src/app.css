@@ -19,7 +19,7 @@ main {
 
 main > div { display: flex; flex-direction: column; gap: 0.7rem }
 .bench { grid-area: bench }
-.middle { grid-area: middle }
+.middle { grid-area: middle; container-type: inline-size }
 .telling { grid-area: telling }
 
 @media (max-width: 68rem) {

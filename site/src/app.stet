@@ -7,6 +7,7 @@ import ./prizes
 import ./sound
 import ./views/bench
 import ./views/controls { Controls }
+import ./views/dare_card { DareCard }
 import ./views/masthead { Masthead }
 import ./views/stage { Stage }
 import ./views/storyteller { Storyteller }
@@ -25,7 +26,7 @@ view Page() {
     <Masthead/>
     <main>
       <div class="bench"><bench.Chest/><bench.StackList/></div>
-      <div class="middle"><Stage/><Controls/></div>
+      <div class="middle"><Stage/><Controls/><DareCard/></div>
       <div class="telling"><Storyteller/><Targets/></div>
     </main>
     <dialog.ConfirmDialog/>

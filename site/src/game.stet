@@ -6,6 +6,7 @@ import ./lookout
 import ./prizes
 import ./rules/balls { Ball }
 import ./rules/camera
+import ./rules/dares { Dare }
 import ./rules/drop { Drop, Lean }
 import ./rules/flight { Flight }
 import ./rules/landmarks { Target }
@@ -17,6 +18,7 @@ import ./sound
 
 pub var stack = link.read_stack(router.query("stack") else "basketball-baseball")
 pub var lean: Lean = link.read_lean(router.query("lean") else "") else 6
+pub var dare: Dare? = none
 pub var scene = Scene.poised
 pub var latest: Drop? = none
 
@@ -69,6 +71,12 @@ pub fn toggle(ball: Ball) -> Bool {
   if changed.balls.has(ball) { changed.remove(ball) } else if not changed.add(ball) { return false }
   set_stack(changed)
   true
+}
+
+// Takes a dare, or with none puts it down.
+pub fn set_dare(dare: Dare?) {
+  finish()
+  @dare = dare
 }
 
 pub fn look_at(target: Target) {

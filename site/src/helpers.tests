@@ -31,6 +31,13 @@ pub fn drop_and_skip(tab: BrowserTab) {
   tab.click("Skip ahead")
 }
 
+pub fn take_dare(tab: BrowserTab, name: Str) {
+  tab.click("Dares")
+  tab.click(role(:button, name))
+}
+
+pub fn dare_had(tab: BrowserTab) -> List<Text> { tab.texts(css(".dare-card.taken h2")) }
+
 pub fn altimeter(tab: BrowserTab) -> List<Text> { tab.texts(css(".altimeter b")) }
 
 // From the opening stack, builds one that reaches the clouds.

@@ -1,0 +1,56 @@
+import test_tabs { BrowserTab, css, open_tab, role, wait }
+
+import ../helpers { altimeter, dare_had, pick, press_drop, stacked, take_dare }
+
+with test_tabs
+
+fn keeping(tab: BrowserTab) -> Text { tab.texts(css(".keeping")).join("") }
+
+test "a dare is taken one at a time, and put down, and leaves the stack and the lean alone" {
+  tab = open_tab("/")
+  expect dare_had(tab) == []
+  take_dare(tab, "Two's company")
+  expect tab.texts(css(".dare-card :is(h2, .terms, .goal)"))
+    == ["Two's company", "Terms: Two balls at most.", "Goal: Clear the steeple."]
+  take_dare(tab, "Big gun")
+  expect dare_had(tab) == ["Big gun"]
+  tab.click("Dares")
+  expect tab.texts(css(".dare-list [aria-current=true] b")) == ["Big gun"]
+  tab.click("Close")
+  tab.click("Put it down")
+  expect dare_had(tab) == [] and keeping(tab) == ""
+  expect stacked(tab) == ["Pea", "Baseball", "Basketball"] and tab.is_visible("3.0° east")
+}
+
+test "whether the stack keeps the terms is shown as it's built" {
+  tab = open_tab("/?stack=croquet")
+  take_dare(tab, "Pocketful")
+  expect keeping(tab) == "Your stack keeps the terms."
+  pick(tab, ["Ping-pong ball"])
+  expect keeping(tab) == "Your stack breaks the terms."
+  take_dare(tab, "Topsy-turvy")
+  expect keeping(tab) == "Your stack breaks the terms."
+  for key in ["space", "down", "space"] { tab.press_in("Move Ping-pong ball", key) }
+  expect keeping(tab) == "Your stack keeps the terms."
+}
+
+test "taking a dare or putting it down ends a drop, but only looking at the list doesn't" {
+  tab = open_tab("/")
+  take_dare(tab, "Lone hand")
+  press_drop(tab)
+  wait(300ms)
+  for button in ["Dares", "Close"] { tab.click(button) }
+  expect tab.is_visible("Skip ahead")
+  if each(true, false) { take_dare(tab, "Big gun") } else { tab.click("Put it down") }
+  expect altimeter(tab) == ["40 ft"] and tab.is_visible("Record: 40 ft")
+  expect not tab.is_visible("Skip ahead")
+}
+
+test "a dare is taken and put down by keyboard, which keeps its place" {
+  tab = open_tab("/")
+  tab.press_in("Dares", "enter")
+  for key in ["tab", "tab", "enter"] { tab.press(key) }
+  expect dare_had(tab) == ["Two's company"] and tab.is_focused("Dares")
+  for key in ["shift+tab", "enter"] { tab.press(key) }
+  expect dare_had(tab) == [] and tab.is_focused("Dares")
+}

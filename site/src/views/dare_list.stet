@@ -1,0 +1,39 @@
+// All the dares, to choose from.
+import icons { Icon }
+import widgets/dialog
+
+import ../game
+import ../rules/dares { Dare }
+
+pub view DareList(on.close) {
+  fn choose(dare: Dare) {
+    game.set_dare(dare)
+    on.close()
+  }
+
+  <dialog.Dialog class="dare-list" aria-label="Aunt Tabitha's dares" on.close={on.close()}>
+    <header>
+      <h2>"Aunt Tabitha's dares"</h2>
+      <button class="ghost icon" aria-label="Close" on.click={on.close()}>
+        <Icon name={icons.x}/>
+      </button>
+    </header>
+    <p class="hint">"Pick one to take it. The terms don't count the pea."</p>
+    <ol>
+      for dare in Dare.all {
+        <li data-dare={dare.name}>
+          <button
+            class="plain choice"
+            aria-label={dare.label}
+            aria-describedby="about-{dare.name}"
+            aria-current={game.dare == dare}
+            on.click={choose(dare)}
+          >
+            <b>{dare.label}</b>
+            <small id="about-{dare.name}">"{dare.terms.text()} {dare.goal.text()}"</small>
+          </button>
+        </li>
+      }
+    </ol>
+  </dialog.Dialog>
+}
