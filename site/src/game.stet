@@ -14,6 +14,7 @@ import ./rules/link
 import ./rules/pacing { Scene }
 import ./rules/stack { Stack }
 import ./rules/tale { Line, Tale }
+import ./rules/verdict { Verdict }
 import ./sound
 
 pub var stack = link.read_stack(router.query("stack") else "basketball-baseball")
@@ -21,6 +22,11 @@ pub var lean: Lean = link.read_lean(router.query("lean") else "") else 6
 pub var dare: Dare? = none
 pub var scene = Scene.poised
 pub var latest: Drop? = none
+
+// Whether the latest drop was let go on a dare, and how it did, unless that's been cleared since.
+pub var was_dared = false
+var judged: Verdict? = none
+pub live verdict = if @scene.is_under_way() { none } else { @judged }
 
 // The flight before the latest, whose trail is left up to aim by.
 pub var earlier: Flight? = none
@@ -73,8 +79,9 @@ pub fn toggle(ball: Ball) -> Bool {
   true
 }
 
-// Takes a dare, or with none puts it down.
+// Takes a dare, or with none puts it down. The verdict goes first, so that it gets no fanfare.
 pub fn set_dare(dare: Dare?) {
+  @judged = none
   finish()
   @dare = dare
 }
@@ -99,6 +106,8 @@ pub fn let_go() {
   sound.wake()
   @earlier = @latest?.pea()
   @latest = Drop(@stack, @lean)
+  @was_dared = @dare is not none
+  @judged = if @dare is some(dare) { Verdict.of(dare, latest_tale().played) } else { none }
   prizes.count(latest_tale())
   @scene = :falling(drop.drop_height)
   lookout.glide_to(camera.close_up)
@@ -136,5 +145,6 @@ pub fn finish() {
   report = latest_tale()
   @scene = :landed
   prizes.award(report)
+  if @judged == :won { sound.fanfare() }
   lookout.glide_to(camera.framing(report.pea.reach(report.pea.duration)))
 }

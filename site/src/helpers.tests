@@ -38,6 +38,8 @@ pub fn take_dare(tab: BrowserTab, name: Str) {
 
 pub fn dare_had(tab: BrowserTab) -> List<Text> { tab.texts(css(".dare-card.taken h2")) }
 
+pub fn verdict(tab: BrowserTab) -> Text { tab.texts(css(".verdict")).join("") }
+
 pub fn altimeter(tab: BrowserTab) -> List<Text> { tab.texts(css(".altimeter b")) }
 
 // From the opening stack, builds one that reaches the clouds.

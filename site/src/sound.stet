@@ -34,18 +34,23 @@ pub fn announce(sight: Sight) {
   }
 }
 
+// A chord, strummed upward, for a dare that's won.
+pub fn fanfare() {
+  for i, semitones in [0, 4, 7, 12, 16, 19, 24] { pluck(pitch(semitones), 1.2, delay: 0.08 * F64(i)) }
+}
+
 fn pitch(semitones: Int) -> F64 { 261.63 * (F64(semitones) / 12.0).exp2() }
 
-fn pluck(frequency: F64, seconds: F64) {
+fn pluck(frequency: F64, seconds: F64, delay: F64 = 0.0) {
   if @is_muted { return }
   context = @audio else return
-  now = context.current_time
+  start = context.current_time + delay
   tone = OscillatorNode(context, frequency: frequency, type: :triangle)
   volume = GainNode(context)
-  volume.gain.set_value_at_time(0.15, now)
-  volume.gain.exponential_ramp_to_value_at_time(0.001, now + seconds)
+  volume.gain.set_value_at_time(0.15, start)
+  volume.gain.exponential_ramp_to_value_at_time(0.001, start + seconds)
   tone.connect(volume)
   volume.connect(context.destination)
-  tone.start(now)
-  tone.stop(now + seconds)
+  tone.start(start)
+  tone.stop(start + seconds)
 }

@@ -4,10 +4,11 @@ import icons { Icon }
 import ../game
 import ../rules/drop { lean_text, most_lean }
 import ./slow_replay { SlowReplay }
+import ./stage
 
 fn let_go() {
   game.let_go()
-  Window.scroll_into_view("stage")
+  stage.bring_into_view()
 }
 
 pub view Controls() {

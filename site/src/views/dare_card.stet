@@ -49,4 +49,16 @@ view Particulars(dare: Dare) {
     <Icon name={if @is_kept { icons.circle_check } else { icons.circle_x }}/>
     "Your stack {if @is_kept { "keeps" } else { "breaks" }} the terms."
   </p>
+  <div class="outcome" role="status">
+    if game.verdict is some(verdict) {
+      <p class="last-drop" class.fanfare={verdict == :won}>
+        if verdict == :won {
+          <Icon name={icons.party_popper}/>
+        } else {
+          <small>"Last drop: "</small>
+        }
+        <b class="verdict">{verdict.text()}</b>
+      </p>
+    }
+  </div>
 }

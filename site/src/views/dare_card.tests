@@ -1,6 +1,8 @@
 import test_tabs { BrowserTab, css, open_tab, role, wait }
 
-import ../helpers { altimeter, dare_had, pick, press_drop, stacked, take_dare }
+import ../helpers {
+  altimeter, dare_had, drop_and_skip, pick, press_drop, stacked, take_dare, verdict,
+}
 
 with test_tabs
 
@@ -43,7 +45,7 @@ test "taking a dare or putting it down ends a drop, but only looking at the list
   expect tab.is_visible("Skip ahead")
   if each(true, false) { take_dare(tab, "Big gun") } else { tab.click("Put it down") }
   expect altimeter(tab) == ["40 ft"] and tab.is_visible("Record: 40 ft")
-  expect not tab.is_visible("Skip ahead")
+  expect not tab.is_visible("Skip ahead") and verdict(tab) == "" and tab.count(css(".tip")) == 0
 }
 
 test "a dare is taken and put down by keyboard, which keeps its place" {
@@ -53,4 +55,53 @@ test "a dare is taken and put down by keyboard, which keeps its place" {
   expect dare_had(tab) == ["Two's company"] and tab.is_focused("Dares")
   for key in ["shift+tab", "enter"] { tab.press(key) }
   expect dare_had(tab) == [] and tab.is_focused("Dares")
+}
+
+test "a verdict comes once the pea has landed, in place of the tip, and a win gets a fanfare" {
+  set_time_limit(2m)
+  tab = open_tab("/?stack=rubber_bands&lean=12")
+  tab.set_frame_rate(10)
+  take_dare(tab, "Lone hand")
+  for (lean, expected) in [("12", "Missed the ring by 6 ft"), ("17", "Dare won!")] {
+    tab.type("Lean", lean)
+    press_drop(tab)
+    while tab.is_visible("Skip ahead") {
+      expect verdict(tab) == ""
+      wait(500ms)
+    }
+
+    expect verdict(tab) == expected and tab.count(css(".tip")) == 0
+    expect tab.count(css(".fanfare")) == if expected == "Dare won!" { 1 } else { 0 }
+  }
+}
+
+test "a verdict stays while the next stack is built, until a dare is taken or put down" {
+  tab = open_tab("/")
+  tab.set_reduced_motion(true)
+  take_dare(tab, "Lone hand")
+  press_drop(tab)
+  pick(tab, ["Baseball"])
+  expect verdict(tab) == "Against the terms" and keeping(tab) == "Your stack keeps the terms."
+  if each(true, false) { tab.click("Put it down") }
+  take_dare(tab, "Lone hand")
+  expect verdict(tab) == "" and tab.count(css(".tip")) == 0
+}
+
+test "a drop that was let go with no dare gets its tip, even if one is taken in mid-air" {
+  tab = open_tab("/?stack=rubber_bands-jacks&lean=0")
+  press_drop(tab)
+  take_dare(tab, "Two's company")
+  expect verdict(tab) == "" and tab.count(css(".tip")) == 1
+}
+
+test "on a phone, the drop's button, the verdict and the dare are all on the screen with the picture" {
+  tab = open_tab("/?stack=ping_pong&lean=0")
+  tab.resize(360, 660)
+  take_dare(tab, "Topsy-turvy")
+  drop_and_skip(tab)
+  wait(1s)
+  for part in [".stage", "#let-go", ".verdict", ".terms", ".goal", ".keeping"] {
+    box = tab.bounding_box(css(part))
+    expect -1.0 < box.y and box.y + box.height < 661.0 and box.x + box.width < 360.0
+  }
 }

@@ -48,6 +48,12 @@ pub view Stage() {
   </div>
 }
 
+// On a phone, this brings along as much of the dare and its verdict as fits under the picture.
+pub fn bring_into_view() {
+  if game.dare is not none { Window.scroll_into_view("dare") }
+  Window.scroll_into_view("stage")
+}
+
 fn back_to_stack() {
   game.look_at_stack()
   document.element("button#let-go").focus(prevent_scroll: true)

@@ -23,7 +23,7 @@ pub view Storyteller() {
         <p>"You do the dropping, child, and I'll tell folks what the pea did."</p>
       }
     </div>
-    if game.latest is some(played) and not game.scene.is_under_way() {
+    if game.latest is some(played) and not game.was_dared and not game.scene.is_under_way() {
       is_leaning = played.lean != 0 or game.lean != 0
       <p class="tip"><b>"Almanac tip: "</b>{advice.tip(played.stack, is_leaning: is_leaning)}</p>
     }
