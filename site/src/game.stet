@@ -84,6 +84,7 @@ pub fn set_dare(dare: Dare?) {
   @judged = none
   finish()
   @dare = dare
+  if dare is some(taken) { lookout.glide_to(camera.framing(taken.goal.spot())) }
 }
 
 pub fn look_at(target: Target) {

@@ -1,5 +1,6 @@
 // Aunt Tabitha's dares. Each has terms for the stack, which don't count the pea, and a goal.
 import ./balls { Ball }
+import ./flight { Point }
 import ./landmarks { Target }
 import ./stack { Stack }
 
@@ -46,6 +47,14 @@ fn counted(count: Int, noun: Str) -> Text {
     2 => "Two {noun}s"
     3 => "Three {noun}s"
     else => "{count} {noun}s"
+  }
+}
+
+// What the camera looks at, to show the goal.
+pub fn Goal.spot(self) -> Point {
+  match self {
+    :clear(target) | :ring(target) => target.ring()
+    :land(west_end, east_end) => Point { x: F64(west_end + east_end) / 2.0, y: 0.0 }
   }
 }
 

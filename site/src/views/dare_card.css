@@ -48,5 +48,5 @@ p { margin: 0; font-size: 0.92rem; line-height: 1.45 }
 @container (max-width: 38rem) {
   .taken { grid-template: "name buttons" "outcome outcome" 2.1rem "terms terms" "goal goal" "keeping keeping" / 1fr auto }
   .keeping { justify-self: start }
-  .outcome { min-height: 1.65rem; border-radius: 6px; background: var(--paper) }
+  .outcome:not(:has(p))::before { content: "The verdict comes when the pea lands."; color: var(--faded-ink); font-style: italic }
 }

@@ -4,11 +4,13 @@ import widgets/dialog
 
 import ../game
 import ../rules/dares { Dare }
+import ./stage
 
 pub view DareList(on.close) {
   fn choose(dare: Dare) {
     game.set_dare(dare)
     on.close()
+    stage.bring_into_view()
   }
 
   <dialog.Dialog class="dare-list" aria-label="Aunt Tabitha's dares" on.close={on.close()}>

@@ -4,6 +4,7 @@ import icons { Icon }
 
 import ../art/ball_art
 import ../art/county
+import ../art/goal_art
 import ../game
 import ../lookout
 import ../prizes
@@ -32,6 +33,9 @@ pub view Stage() {
         degrees={drop.degrees(game.lean)}
         is_sprung={game.scene != :poised}
       />
+      if game.dare is some(dare) {
+        <goal_art.Marker goal={dare.goal} camera={lookout.camera}/>
+      }
       for target in Target.all { <Ring target={target}/> }
       if game.scene == :poised { <LeanLine/> }
       if game.earlier is some(pea) { <path class="trail earlier" d={trail(pea, pea.duration)}/> }
