@@ -19,7 +19,7 @@ import ./sound
 
 pub var stack = link.read_stack(router.query("stack") else "basketball-baseball")
 pub var lean: Lean = link.read_lean(router.query("lean") else "") else 6
-pub var dare: Dare? = none
+pub var dare = Dare.from_name(router.query("dare") else "")
 pub var scene = Scene.poised
 pub var latest: Drop? = none
 
@@ -50,13 +50,19 @@ pub live told: List<Line> = if @tale is some(tale) {
 pub live ringed =
   Target.all.filter(target => @told.any(line => line.sighting.sight == :ringed(target)))
 
-// The address names the stack and the lean, so that a reload doesn't lose them. It waits for a
-// pause, since a browser refuses to change its address as often as a slider moves.
+// The address names the stack, the lean and the dare, so that a reload doesn't lose them.
+fn write_address() { router.replace(link.query(@stack, @lean, @dare)) }
+
+// This waits for a pause, since a browser refuses to change its address as often as a slider moves.
 task keep_in_address {
   restart on @stack, @lean
 
   await sleep(250ms)
-  router.replace(link.query(@stack, @lean))
+  write_address()
+}
+
+task show_linked_dare {
+  if @dare is some(linked) { lookout.cut_to(camera.framing(linked.goal.spot())) }
 }
 
 pub fn set_stack(stack: Stack) {
@@ -84,6 +90,7 @@ pub fn set_dare(dare: Dare?) {
   @judged = none
   finish()
   @dare = dare
+  write_address()
   if dare is some(taken) { lookout.glide_to(camera.framing(taken.goal.spot())) }
 }
 

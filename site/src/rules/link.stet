@@ -1,10 +1,16 @@
-// A stack and its lean, as they're written in a link.
+// A stack, its lean and a dare, as they're written in a link.
 import ./balls { Ball }
+import ./dares { Dare }
 import ./drop { Lean }
 import ./stack { Stack }
 
-pub fn query(stack: Stack, lean: Lean) -> Href {
-  "?stack={stack.balls.map(ball => ball.name).join("-")}&lean={lean}"
+pub fn query(stack: Stack, lean: Lean, dare: Dare?) -> Href {
+  names = stack.balls.map(ball => ball.name).join("-")
+  if dare is some(taken) {
+    "?stack={names}&lean={lean}&dare={taken.name}"
+  } else {
+    "?stack={names}&lean={lean}"
+  }
 }
 
 // A link can be edited by hand, so whatever doesn't belong in a stack is left out.

@@ -2,7 +2,7 @@ import ./balls { chest }
 
 // Reads back the links to this stack and to all that can be built on it, and counts them.
 fn read_back_all_from(stack: Stack, lean: Lean) -> Int {
-  fields = query(stack, lean).strip_prefix("?stack=") else panic("it has no stack")
+  fields = query(stack, lean, none).strip_prefix("?stack=") else panic("it has no stack")
   (names, some(number)) = fields.cut_text("&lean=") else panic("it has no lean")
   expect read_stack(names) == stack and read_lean(number) == lean
 

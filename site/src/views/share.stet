@@ -9,8 +9,9 @@ import ../rules/link
 action copy_link() {
   skip if running
 
-  address =
-    window.location.origin + window.location.pathname + "{link.query(game.stack, game.lean)}"
+  address = window.location.origin
+    + window.location.pathname
+    + "{link.query(game.stack, game.lean, game.dare)}"
   if await Clipboard.write(address) {
     toasts.show("A link to this stack is on your clipboard.", kind: :success)
   } else {

@@ -1,6 +1,7 @@
 import test_tabs { BrowserTab, css, open_tab, role, wait }
 
-import ../helpers { pick, stacked }
+import ../helpers { dare_had, drawn_at, pick, stacked, take_dare }
+import ../rules/dares { Dare }
 
 with test_tabs
 
@@ -59,4 +60,42 @@ test "a link can't repeat a ball, add a sixth or lean too far" {
   expect stacked(tab)
     == ["Pea", "Prize pumpkin", "Marble", "Jacks ball", "Ball of yarn", "Golf ball"]
   expect tab.is_visible("3.0° east")
+}
+
+const big_gun_query = "/?stack=rubber_bands-cannonball-croquet-jacks-marble&lean=23"
+
+test "a copied link gives a friend the dare too, with its goal in the picture" {
+  tab = open_tab("/?stack=")
+  take_dare(tab, "Big gun")
+  pick(tab, ["Rubber-band ball", "Cannonball", "Croquet ball", "Jacks ball", "Marble"])
+  tab.type("Lean", "23")
+  tab.click("Copy a link to this stack")
+  query = "{big_gun_query}&dare=big_gun"
+  expect (tab.copied() else "").ends_with(query)
+
+  friend = open_tab(query, browser: "friend")
+  expect setup(friend) == setup(tab) and dare_had(friend) == ["Big gun"]
+  mark = drawn_at(friend, ".goal-mark")
+  expect 0.0 < mark.x < 700.0 and 0.0 < mark.y < 700.0
+}
+
+test "a link with an unknown dare, or with none, gives just its stack and its lean" {
+  tab = open_tab(big_gun_query + each("&dare=big_gnu", "&dare=", ""))
+  expect setup(tab)
+    == (["Pea", "Marble", "Jacks ball", "Croquet ball", "Cannonball", "Rubber-band ball"], "23")
+  expect dare_had(tab) == []
+}
+
+test "even the quickest reload keeps whichever dare was taken, or that it was put down" {
+  set_time_limit(2m)
+  tab = open_tab("/")
+  for dare in Dare.all {
+    take_dare(tab, dare.label)
+    tab.reload()
+    expect dare_had(tab) == [dare.label]
+  }
+
+  tab.click("Put it down")
+  tab.reload()
+  expect dare_had(tab) == []
 }
