@@ -1,4 +1,6 @@
 // Aunt Tabitha's dares. Each has terms for the stack, which don't count the pea, and a goal.
+import json { Json }
+
 import ./balls { Ball }
 import ./flight { Point }
 import ./landmarks { Target }
@@ -22,6 +24,8 @@ pub table Dare | label: Str               | terms: Terms           | goal: Goal 
   noon_express | "Noon express"           | :balls_at_most(3)      | :land(415, 425)
   big_gun      | "Big gun"                | :using(:cannonball)    | :ring(:mountain)
 }
+
+pub Dare is Json
 
 pub fn Terms.are_kept_by(self, stack: Stack) -> Bool {
   match self {
