@@ -85,10 +85,15 @@ pub fn toggle(ball: Ball) -> Bool {
   true
 }
 
-// Takes a dare, or with none puts it down. The verdict goes first, so that it gets no fanfare.
-pub fn set_dare(dare: Dare?) {
+// Ends any drop that's under way, too. The verdict goes first, so that it gets no fanfare.
+pub fn clear_verdict() {
   @judged = none
   finish()
+}
+
+// Takes a dare, or with none puts it down.
+pub fn set_dare(dare: Dare?) {
+  clear_verdict()
   @dare = dare
   write_address()
   if dare is some(taken) { lookout.glide_to(camera.framing(taken.goal.spot())) }
@@ -116,7 +121,7 @@ pub fn let_go() {
   @latest = Drop(@stack, @lean)
   @was_dared = @dare is not none
   @judged = if @dare is some(dare) { Verdict.of(dare, latest_tale().played) } else { none }
-  prizes.count(latest_tale())
+  prizes.count(latest_tale(), @dare)
   @scene = :falling(drop.drop_height)
   lookout.glide_to(camera.close_up)
   if frames.prefers_stillness() { finish() }

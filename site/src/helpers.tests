@@ -40,6 +40,15 @@ pub fn dare_had(tab: BrowserTab) -> List<Text> { tab.texts(css(".dare-card.taken
 
 pub fn verdict(tab: BrowserTab) -> Text { tab.texts(css(".verdict")).join("") }
 
+// What the list says: how many dares are won, and then each best try with its dare.
+pub fn listed(tab: BrowserTab) -> List<Text> {
+  tab.click("Dares")
+  (names, verdicts) = (tab.texts(css("li:has(.best) .choice b")), tab.texts(css(".best b")))
+  count = tab.texts(css(".dares-won"))
+  tab.click("Close")
+  count + List.filled_by(names.size, i => "{names[i]}: {verdicts[i]}")
+}
+
 pub fn altimeter(tab: BrowserTab) -> List<Text> { tab.texts(css(".altimeter b")) }
 
 // From the opening stack, builds one that reaches the clouds.

@@ -1,33 +1,54 @@
-// The player's record, which is kept in the browser.
+// The player's record and best tries, which are kept in the browser.
 import storage
 import widgets/toasts
 
+import ./rules/dares { Dare }
 import ./rules/flight { whole_feet }
 import ./rules/landmarks { Target }
 import ./rules/record { Record }
 import ./rules/tale { Tale }
+import ./rules/tries { Tries, Try }
 
 live saved = storage.slot("record", Record {})
 
-// While a drop is under way, the page shows the record from before it, to keep the suspense.
+// These have their own key, since a tab from before the dares would drop them from the record's.
+live saved_tries = storage.slot("tries", Tries())
+
+// While a drop is under way, the page shows what was saved before it, to keep the suspense.
 var before_drop: Record? = none
 pub live record = @before_drop else @saved.value
+var tries_before_drop: Tries? = none
+live tries = @tries_before_drop else @saved_tries.value
+
+live best_tries = Dare.all.filter_map(dare => @tries.best(dare))
+pub live dares_won = @best_tries.count(best => best.verdict == :won)
+
+pub fn best_try(dare: Dare) -> Try? { @best_tries.first_where(best => best.dare == dare) }
 
 // Whether the drop that was awarded last beat the record.
 pub var is_new_record = false
 
 // A drop is saved as soon as it's let go, since the page may be closed before the pea lands.
-pub fn count(tale: Tale) {
+pub fn count(tale: Tale, dare: Dare?) {
   if tale.pea.is_dud() { return }
   @before_drop = @saved.change(it => {
     before = copy it
     it.add(tale)
     before
   })
+
+  if dare is some(had) and Try.of(had, tale.played.stack, tale.played.lean) is some(latest) {
+    @tries_before_drop = @saved_tries.change(it => {
+      before = copy it
+      it.add(latest)
+      before
+    })
+  }
 }
 
 // Shows what the drop that was counted has won. Another tab may have changed the record since.
 pub fn award(tale: Tale) {
+  @tries_before_drop = none
   if tale.pea.is_dud() {
     @is_new_record = false
     return
@@ -53,5 +74,6 @@ pub fn award(tale: Tale) {
 
 pub fn forget() {
   @saved.set(Record {})
+  @saved_tries.set(Tries())
   @is_new_record = false
 }

@@ -1,6 +1,9 @@
 import test_tabs { BrowserTab, css, open_tab, role, wait }
 
-import ./helpers { altimeter, build_the_best, drop_and_skip, pick, press_drop, stacked }
+import ./helpers {
+  altimeter, build_the_best, dare_had, drop_and_skip, listed, pick, press_drop, stacked, take_dare,
+  verdict,
+}
 
 with test_tabs
 
@@ -234,4 +237,94 @@ test "a saved record that was tampered with can't stack a ball twice" {
   tab.store(:local, "record", `{"feet": 9, "balls": ["golf", "golf", "pea"]}`)
   tab.click("Record: 9 ft")
   expect stacked(tab) == ["Pea", "Golf ball"]
+}
+
+const lone_hand_win = "/?stack=rubber_bands&lean=17"
+const twos_company_win = "/?stack=rubber_bands-jacks&lean=0"
+
+test "a try isn't shown in mid-air, and counts only for the dare that it was let go on" {
+  tab = open_tab(twos_company_win)
+  tab.set_frame_rate(10)
+  take_dare(tab, "Two's company")
+  press_drop(tab)
+  wait(2s)
+  expect verdict(tab) == "" and listed(tab) == ["0 of 8 won"]
+  expect tab.texts(css("#dares small")) == ["0/8"] and tab.is_visible("Skip ahead")
+  take_dare(tab, "Noon express")
+  expect verdict(tab) == "" and not tab.is_visible("Skip ahead")
+  expect listed(tab) == ["1 of 8 won", "Two's company: Dare won!"]
+  expect tab.texts(css("#dares small")) == ["1/8"]
+}
+
+test "a dare is still won, and still had, if the page is reloaded while the pea's in the air" {
+  tab = open_tab(twos_company_win)
+  tab.set_frame_rate(10)
+  take_dare(tab, "Two's company")
+  press_drop(tab)
+  wait(each(0s, 2s))
+  tab.reload()
+  expect listed(tab) == ["1 of 8 won", "Two's company: Dare won!"]
+  expect dare_had(tab) == ["Two's company"]
+}
+
+// This is just what the page saved before it had dares.
+const old_record = `{"feet":5536,"balls":["rubber_bands","bowling","croquet","jacks","marble"],"lean":10,"ribbons":["clouds"]}`
+
+test "an old record and two tabs' wins are all kept, until a yes to starting over" {
+  set_time_limit(2m)
+  (first, second) = (open_tab(lone_hand_win), open_tab(twos_company_win))
+  first.store(:local, "record", old_record)
+  first.reload()
+  expect score(first) == "Record: 5,536 ft, 10 cleared · 1 ribbon"
+  expect listed(first) == ["0 of 8 won"]
+  for (tab, dare) in [(first, "Lone hand"), (second, "Two's company")] {
+    take_dare(tab, dare)
+    drop_and_skip(tab)
+  }
+
+  both: List<Text> = ["2 of 8 won", "Lone hand: Dare won!", "Two's company: Dare won!"]
+  for tab in [first, second] { tab.reload() }
+  expect listed(first) == both and listed(second) == both
+
+  for button in ["How to play", "Start over"] { first.click(button) }
+  expect first.is_visible("Forget your record, your ribbons and your best tries at the dares?")
+  for button in ["Cancel", "Got it"] { first.click(button) }
+  expect listed(first) == both and score(first) == "Record: 5,536 ft, 10 cleared · 2 ribbons"
+
+  for button in ["How to play", "Start over", "Forget them", "Got it"] { first.click(button) }
+  for tab in [first, second] {
+    expect listed(tab) == ["0 of 8 won"] and score(tab) == "0 cleared · 0 ribbons"
+  }
+}
+
+test "tries that are in the air in three tabs at once leave the best at each dare" {
+  set_time_limit(2m)
+  tabs = [
+    open_tab("{twos_company_win}&dare=twos_company"),
+    open_tab("{lone_hand_win}&dare=lone_hand"),
+    open_tab("/?stack=bowling-jacks&lean=0&dare=twos_company"),
+  ]
+
+  for tab in tabs { press_drop(tab) }
+  for tab in tabs { tab.click("Skip ahead") }
+  expect verdict(tabs[2]) == "13 ft too low"
+  for tab in tabs {
+    expect listed(tab) == ["2 of 8 won", "Lone hand: Dare won!", "Two's company: Dare won!"]
+  }
+}
+
+test "a try doesn't undo another tab's win that this one hasn't heard of" {
+  tab = open_tab("/?stack=bowling-jacks&lean=0&dare=twos_company")
+  won = `{"setups": [["twos_company", {"balls": ["rubber_bands", "jacks"], "lean": 0}]]}`
+  tab.store(:local, "tries", won, is_heard: false)
+  drop_and_skip(tab)
+  tab.reload()
+  expect listed(tab) == ["1 of 8 won", "Two's company: Dare won!"]
+}
+
+test "starting over in mid-air forgets that try too, and shows no verdict" {
+  tab = open_tab("{lone_hand_win}&dare=lone_hand")
+  press_drop(tab)
+  for button in ["How to play", "Start over", "Forget them", "Got it"] { tab.click(button) }
+  expect listed(tab) == ["0 of 8 won"] and verdict(tab) == "" and dare_had(tab) == ["Lone hand"]
 }

@@ -3,6 +3,7 @@ import browser
 import icons { Icon }
 
 import ../game
+import ../prizes
 import ../rules/dares { Dare }
 import ./dare_list { DareList }
 
@@ -29,10 +30,11 @@ pub view DareCard() {
       <button
         id="dares"
         class="small open-list"
+        aria-label="Dares"
         aria-haspopup="dialog"
         on.click={@shows_list = true}
       >
-        <Icon name={icons.flag}/>"Dares"
+        "Dares" <small>"{prizes.dares_won}/{Dare.all.size}"</small>
       </button>
     </div>
     if game.dare is some(dare) { <Particulars dare={dare}/> }

@@ -18,3 +18,6 @@ li { display: flex; flex-wrap: wrap; align-items: center; margin: 0; padding: 0.
 .choice { display: grid; flex: 1 1 16rem; justify-content: start; gap: 0; padding: 0.25rem 0.5rem; border-radius: 6px; line-height: 1.25 }
 .choice:hover { background: var(--paper) }
 .choice[aria-current="true"] { background: #fde7a6; box-shadow: inset 3px 0 var(--barn-red) }
+
+.best { display: grid; margin: 0 0.5rem 0 auto; line-height: 1.25; text-align: end }
+.is-won b { color: var(--pea-green) }

@@ -1,8 +1,9 @@
-// All the dares, to choose from.
+// All the dares to choose from, and the player's best try at each.
 import icons { Icon }
 import widgets/dialog
 
 import ../game
+import ../prizes
 import ../rules/dares { Dare }
 import ./stage
 
@@ -16,6 +17,7 @@ pub view DareList(on.close) {
   <dialog.Dialog class="dare-list" aria-label="Aunt Tabitha's dares" on.close={on.close()}>
     <header>
       <h2>"Aunt Tabitha's dares"</h2>
+      <small class="dares-won">"{prizes.dares_won} of {Dare.all.size} won"</small>
       <button class="ghost icon" aria-label="Close" on.click={on.close()}>
         <Icon name={icons.x}/>
       </button>
@@ -34,6 +36,11 @@ pub view DareList(on.close) {
             <b>{dare.label}</b>
             <small id="about-{dare.name}">"{dare.terms.text()} {dare.goal.text()}"</small>
           </button>
+          if prizes.best_try(dare) is some(best) {
+            <p class="best" class.is-won={best.verdict == :won}>
+              <small>"Best try"</small><b>{best.verdict.text()}</b>
+            </p>
+          }
         </li>
       }
     </ol>

@@ -53,8 +53,9 @@ view SoundButton() {
 action start_over() {
   skip if running
 
-  question = "Forget your record and your ribbons?"
+  question = "Forget your record, your ribbons and your best tries at the dares?"
   if await dialog.confirm(question, accept: "Forget them", is_destructive: true) {
+    game.clear_verdict()
     game.look_at_stack()
     prizes.forget()
   }
