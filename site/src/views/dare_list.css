@@ -1,5 +1,5 @@
 .dare-list {
-  width: min(40rem, 100vw - 1rem);
+  width: min(44rem, 100vw - 1rem);
   max-width: none;
   padding: 0.8rem 1rem 1rem;
   border: 2px solid var(--ink);
@@ -15,9 +15,11 @@ small, .hint { color: var(--faded-ink); font-size: 0.88rem }
 ol { margin: 0.5rem 0 0; padding: 0; list-style: none }
 li { display: flex; flex-wrap: wrap; align-items: center; margin: 0; padding: 0.2rem 0; border-top: 1px dotted var(--rule) }
 
-.choice { display: grid; flex: 1 1 16rem; justify-content: start; gap: 0; padding: 0.25rem 0.5rem; border-radius: 6px; line-height: 1.25 }
+.choice { display: grid; flex: 1 1 21rem; justify-content: start; gap: 0; padding: 0.25rem 0.5rem; border-radius: 6px; line-height: 1.25 }
 .choice:hover { background: var(--paper) }
 .choice[aria-current="true"] { background: #fde7a6; box-shadow: inset 3px 0 var(--barn-red) }
 
-.best { display: grid; margin: 0 0.5rem 0 auto; line-height: 1.25; text-align: end }
+.best { display: flex; align-items: center; gap: 0.5rem; margin-inline-start: auto }
+.best p { margin: 0; font-size: 0.92rem }
+.best button { background: var(--paper); box-shadow: inset 0 0 0 1px var(--ink) }
 .is-won b { color: var(--pea-green) }

@@ -14,6 +14,17 @@ pub view DareList(on.close) {
     stage.bring_into_view()
   }
 
+  fn rebuild(dare: Dare) {
+    // A drop that's still in the air may be about to be the best try.
+    game.clear_verdict()
+    if prizes.best_try(dare) is some(best) {
+      game.set_stack(best.stack)
+      game.set_lean(best.lean)
+    }
+
+    choose(dare)
+  }
+
   <dialog.Dialog class="dare-list" aria-label="Aunt Tabitha's dares" on.close={on.close()}>
     <header>
       <h2>"Aunt Tabitha's dares"</h2>
@@ -37,9 +48,16 @@ pub view DareList(on.close) {
             <small id="about-{dare.name}">"{dare.terms.text()} {dare.goal.text()}"</small>
           </button>
           if prizes.best_try(dare) is some(best) {
-            <p class="best" class.is-won={best.verdict == :won}>
-              <small>"Best try"</small><b>{best.verdict.text()}</b>
-            </p>
+            <div class="best" class.is-won={best.verdict == :won}>
+              <p><small>"Best try: "</small><b>{best.verdict.text()}</b></p>
+              <button
+                class="small"
+                aria-label="Build your best try at {dare.label}"
+                on.click={rebuild(dare)}
+              >
+                "Build"
+              </button>
+            </div>
           }
         </li>
       }

@@ -1,6 +1,6 @@
 import test_tabs { BrowserTab, css, open_tab, role, wait }
 
-import ../helpers { dare_had, drawn_at, pick, stacked, take_dare }
+import ../helpers { dare_had, drawn_at, drop_and_skip, listed, pick, stacked, take_dare }
 import ../rules/dares { Dare }
 
 with test_tabs
@@ -77,6 +77,9 @@ test "a copied link gives a friend the dare too, with its goal in the picture" {
   expect setup(friend) == setup(tab) and dare_had(friend) == ["Big gun"]
   mark = drawn_at(friend, ".goal-mark")
   expect 0.0 < mark.x < 700.0 and 0.0 < mark.y < 700.0
+  expect listed(friend) == ["0 of 8 won"]
+  drop_and_skip(friend)
+  expect listed(friend) == ["1 of 8 won", "Big gun: Dare won!"]
 }
 
 test "a link with an unknown dare, or with none, gives just its stack and its lean" {
