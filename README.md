@@ -6,8 +6,9 @@ A tall tale with honest physics. Drop a stack of balls, so that each hands its r
 2. **Lean** the stack up to 12° either way, and let it drop.
 3. **Clear** ten targets, from 16 feet to a mile. Fly through a target's ring to win its ribbon.
 4. **Replay** the bounce slowly, to see the speed and the energy pass through each knock.
+5. **Take a dare** from Aunt Tabitha's eight, and see how near you come.
 
-Your record and ribbons are kept in the browser, and your stack is kept in the page's address, which the link button shares.
+Your record, ribbons and best tries are kept in the browser, and your stack and dare are kept in the page's address, which the link button shares.
 
 It's HTML and SVG, written in Stet, whose pages are experimental. It has only been tried in Chromium. These need Node 22.15 or later:
 

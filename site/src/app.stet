@@ -18,7 +18,8 @@ claim before prizes.forget() {
   dialog.confirm("Forget your record, your ribbons and your best tries at the dares?") returned true
 }
 
-// Nor is there a way round. Counting a drop only adds to what's saved, and the sound has its own key.
+// Nor is there a way round. Counting a drop only adds to what's saved, and the sound has its own
+// key.
 claim never uses Storage.set except [prizes.count, prizes.forget, sound.save_muting]
 
 view Page() {

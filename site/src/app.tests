@@ -53,6 +53,12 @@ test "picking a target brings its ring into the picture, and changing the stack 
   expect tab.is_visible("Porch roof, 16 ft") and not tab.is_visible("Clouds, 5,280 ft")
 }
 
+test "the instructions explain dares" {
+  tab = open_tab("/")
+  tab.click("How to play")
+  expect tab.texts(css(".help li b")) == ["Stack", "Drop", "Lean", "Replay", "Take a dare"]
+}
+
 test "the page fits a phone and a tablet" {
   tab = open_tab("/")
   tab.resize(each(340, 768), 800)

@@ -77,6 +77,10 @@ view Help(on.close) {
         " the stack to put the pea through a target's ring, going up or coming down. Each ring wins a blue ribbon."
       </li>
       <li><b>"Replay"</b>" the bounce slowly, to see where the speed went."</li>
+      <li>
+        <b>"Take a dare"</b>
+        " from “Dares”, under the picture. Keep its terms, which don't count the pea, and meet its goal in a single drop. The verdict says how near you came, and the list keeps your best try."
+      </li>
     </ol>
     <footer>
       <button class="ghost" on.click={start_over()}>"Start over"</button>
