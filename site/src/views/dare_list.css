@@ -13,7 +13,7 @@ small, .hint { color: var(--faded-ink); font-size: 0.88rem }
 .hint { margin: 0; font-style: italic }
 
 ol { margin: 0.5rem 0 0; padding: 0; list-style: none }
-li { display: flex; flex-wrap: wrap; align-items: center; margin: 0; padding: 0.2rem 0; border-top: 1px dotted var(--rule) }
+li { display: flex; flex-wrap: wrap; align-items: center; gap: 0.15rem 0.6rem; margin: 0; padding: 0.2rem 0; border-top: 1px dotted var(--rule) }
 
 .choice { display: grid; flex: 1 1 21rem; justify-content: start; gap: 0; padding: 0.25rem 0.5rem; border-radius: 6px; line-height: 1.25 }
 .choice:hover { background: var(--paper) }

@@ -68,3 +68,8 @@ text {
   /* The strip of ground is too thin here for a subtitle that wouldn't hide the pea. */
   .picture { height: calc(100% - 1.2rem); overflow: visible }
 }
+
+/* Beside the chest on a tablet, it would hide a landing's mark in the same way. */
+@container (max-width: 32rem) {
+  .picture { height: calc(100% - 1.2rem); overflow: visible }
+}

@@ -53,6 +53,15 @@ test "a landing's mark covers just the ground that wins" {
   expect (number(tab, ".goal-mark rect", "width") / scale).is_near(5.0, 0.01)
 }
 
+test "her ending doesn't hide a landing's mark" {
+  tab = open_tab("/?stack=cannonball-basketball-yarn-marble&lean=-21&dare=needle")
+  tab.set_reduced_motion(true)
+  tab.resize(each(360, 768, 1280), 700)
+  press_drop(tab)
+  strip = tab.bounding_box(css(".goal-mark rect"))
+  expect strip.y + strip.height / 2.0 < tab.bounding_box(css(".subtitle")).y
+}
+
 test "on a phone, taking a dare brings the picture back onto the screen" {
   tab = open_tab("/")
   tab.resize(360, 660)
