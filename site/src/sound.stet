@@ -36,7 +36,9 @@ pub fn announce(sight: Sight) {
 
 // A chord, strummed upward, for a dare that's won.
 pub fn fanfare() {
-  for i, semitones in [0, 4, 7, 12, 16, 19, 24] { pluck(pitch(semitones), 1.2, delay: 0.08 * F64(i)) }
+  for i, semitones in [0, 4, 7, 12, 16, 19, 24] {
+    pluck(pitch(semitones), 1.2, delay: 0.08 * F64(i))
+  }
 }
 
 fn pitch(semitones: Int) -> F64 { 261.63 * (F64(semitones) / 12.0).exp2() }

@@ -33,7 +33,9 @@ pub view Marker(goal: Goal, camera: Camera) {
 }
 
 view Mark(spot: Point, children: view()) {
-  <g class="goal-mark" transform="translate({spot.x.to_fixed(1)} {spot.y.to_fixed(1)})">children()</g>
+  <g class="goal-mark" transform="translate({spot.x.to_fixed(1)} {spot.y.to_fixed(1)})">
+    children()
+  </g>
 }
 
 // It stays the same size, however far off the camera is.

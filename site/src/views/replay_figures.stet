@@ -102,7 +102,11 @@ pub view EnergyBar(played: Drop, position: Size) {
     <ul class="key" aria-label="Whose energy it is">
       for level, ball in played.stack.with_pea() key ball {
         <li>
-          <span class="swatch" class.stitched={ball == :baseball} style.background-color={ball_art.color(ball)}></span>
+          <span
+            class="swatch"
+            class.stitched={ball == :baseball}
+            style.background-color={ball_art.color(ball)}
+          ></span>
           "{ball.label} {@shares[level].to_fixed(1)}%"
         </li>
       }
