@@ -4,7 +4,7 @@ import ./flight { Flight, Point, nanos_per_ms, whole_feet }
 import ./sightings { Sight, Sighting, really_happened }
 import ./wording { Voice }
 
-const thud = "Thud. That pea never rose an inch, and I won't say it did."
+pub const thud = "Thud. That pea never rose an inch, and I won't say it did."
 
 pub data Line { sighting: Sighting, text: Text }
 

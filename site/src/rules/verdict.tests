@@ -1,7 +1,5 @@
-import ./balls { Ball }
 import ./drop { Lean, most_lean }
 import ./stack { Stack }
-import ./tale { Tale }
 
 fn verdict_on(dare: Dare, balls: [Ball], lean: Lean) -> Text {
   Verdict.of(dare, Drop(Stack.of(balls), lean)).text()
