@@ -322,6 +322,32 @@ test "a try doesn't undo another tab's win that this one hasn't heard of" {
   expect listed(tab) == ["1 of 8 won", "Two's company: Dare won!"]
 }
 
+test "no other control loses a best try" {
+  set_time_limit(2m)
+  tab = open_tab("{lone_hand_win}&dare=lone_hand")
+  drop_and_skip(tab)
+  for control in [
+    "Slow replay",
+    "Close",
+    "Turn the sound off",
+    "Copy a link to this stack",
+    "Record: 46 ft",
+    "Put it down",
+    "Dares",
+    "Big gun",
+    "Dares",
+    "Build your best try at Lone hand",
+    "Put back the rubber-band ball",
+    "Let ’er drop!",
+    "Skip ahead",
+  ] {
+    tab.click(role(:button, control))
+  }
+
+  tab.reload()
+  expect listed(tab) == ["1 of 8 won", "Lone hand: Dare won!"]
+}
+
 test "starting over in mid-air forgets that try too, and shows no verdict" {
   tab = open_tab("{lone_hand_win}&dare=lone_hand")
   press_drop(tab)
