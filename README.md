@@ -52,10 +52,23 @@ The rules are in site/src/rules. The drawings are in art/, the rest of the marku
 **The record is what the pea earned** (record.stet, app.stet).
 - Proved: counting a drop makes the record the greater of what it was and the pea's peak in whole feet, and keeps the stack and the lean that first got there. If the peak is above the ground, which is only tested, a raised record is a height that the flight really reached.
 - Proved: counting a drop never takes a ribbon away, and gives one for just the rings in its tale.
-- Proved: no control can save anything except by counting a drop, keeping the sound's setting or forgetting the record, and the page forgets only after a yes to "Forget your record and your ribbons?". Claims about a page's handlers are experimental.
-- Only tested: that the few lines of `prizes.count` and `sound.save_muting` do just those first two jobs, and so never lower the record or take a ribbon. Also that the page saves each drop as it's let go, and praises it only for what it won, whatever another tab does. A saved record that's edited by hand is believed.
+- Proved: no control can save anything except by counting a drop, keeping the sound's setting or forgetting the record and the tries, and the page forgets only after a yes to "Forget your record, your ribbons and your best tries at the dares?". Claims about a page's handlers are experimental.
+- Only tested: that the few lines of `prizes.count` and `sound.save_muting` do just those first two jobs, and so never lower the record, take a ribbon or worsen a best try. Also that the page saves each drop as it's let go, and praises it only for what it won, whatever another tab does. A saved record that's edited by hand is believed.
 
-All that the page draws is only tested, as are the facts that every ring can be won, that the address keeps the stack, and that no button loses the keyboard's place. No test listens to the sound.
+**A dare is won only by a drop that kept its terms and met its goal** (dares.stet, verdict.stet).
+- Proved: a drop's verdict is "Against the terms" just if its stack breaks them, or else "A dud" just if it's one, or else "Dare won!" just if it met the goal. The claim spells out the eight dares apart from their table. Every miss is by a foot or more, and a height's or a landing's is the whole feet to the target or to the range's nearer end.
+- Only tested: that every dare can be won, how far a ring was missed by, which is compared with algebra, and the verdicts' wording. Also that the page judges a drop by the dare that you had when you let go.
+
+**A verdict never disagrees with her tale** (verdict.stet).
+- Proved: of the drops that keep the terms, just the ones that she ends with "Thud" are "A dud", and a ring's dare is won just if she tells of that ring. If the peak is above the ground, a height's dare is won only if she tells of that height.
+- Only tested: that she doesn't name a target that the pea was too low for, and that a verdict's figure fits the ones in her ending.
+
+**A best try is never worsened, and drops again as it's shown** (tries.stet).
+- Proved: a try's verdict is the one that its own stack and lean get, and is a win or a miss. That holds even for a saved try that's edited by hand, since no verdict is saved.
+- Proved: counting a try makes it the best just if it's the dare's first try, its first win, or a miss with a smaller figure than a best that's a miss. It changes no other dare's.
+- Only tested: that the page saves each try as it's let go and shows it once it's over, that another tab doesn't undo it, and that the list's button builds it. As with the record, a browser has no lock to stop two tabs that save within a few milliseconds from losing one drop.
+
+All that the page draws is only tested, as are the facts that every ring can be won, that the address keeps the stack and the dare, and that no button loses the keyboard's place. No test listens to the sound.
 
 ## The dares
 
@@ -90,12 +103,15 @@ A dare has terms, which don't count the pea, and a goal. All are open from the s
 - A drop is a dud if the pea rises less than an inch above where it left the stack. It ends with a "Thud", has no height, and changes nothing that's saved, but it has its trail, its tip and its slow replay. Every other drop's height is measured from the ground.
 - A drop that isn't a dud counts as soon as it's let go, even if it's skipped or the page is closed, but what it won isn't shown until it's over. With reduced motion, every drop is skipped.
 - A record that's already saved is kept as it is, even if its stack would now give another height or be a dud.
+- A ring's miss is measured along the pea's flight, so the stack's fall doesn't count.
+- A verdict stays while the next stack is built. It goes when that's dropped, or at a yes to "Start over", which leaves you your dare. Picking the dare that you have takes it afresh, and shows its goal again. A dared drop gets no tip even once its verdict is cleared.
+- Pressing a best try's button in mid-air ends the drop first, and so builds that drop if it has become the best, as the record's button does.
 - The tip says "Now lean it" only if the stack was dropped upright, and hasn't been leaned since.
-- If "Skip ahead" has the focus when a drop ends, "Back to the stack" gets it, and pressing that gives it to "Let ’er drop!". A ball's "Put back" button leaves it on the stack's panel. A focus that's anywhere else stays there, and none of this scrolls the page.
+- If "Skip ahead" has the focus when a drop ends, "Back to the stack" gets it, and pressing that gives it to "Let ’er drop!". A ball's "Put back" button leaves it on the stack's panel, and "Put it down" gives it to "Dares". A focus that's anywhere else stays there, and none of this scrolls the page.
 
 ## Stet's parts
 
 The page uses the starter's look, extra/sortable, icons, and the dialog, toasts and tooltips widgets. It leaves these:
-- **extra/data_table:** the targets are a fixed ladder of buttons, and the replay's speeds are a bar chart in the stack's order, so neither is a table.
-- **tabs:** the replay needs more room than the picture has, so it's a dialog.
+- **extra/data_table:** the targets and the dares are fixed lists of buttons, and the replay's speeds are a bar chart in the stack's order, so none is a table.
+- **tabs:** the replay needs more room than the picture has, so it's a dialog. So is the list of dares, which on a phone would otherwise be far below the picture.
 - **shortcuts:** there are none. Every control is a button or a slider that the keyboard already works.
