@@ -60,7 +60,7 @@ The rules are in site/src/rules. The drawings are in art/, the rest of the marku
 - Only tested: that every dare can be won, how far a ring was missed by, which is compared with algebra, and the verdicts' wording. Also that the page judges a drop by the dare that you had when you let go.
 
 **A verdict never disagrees with her tale** (verdict.stet).
-- Proved: of the drops that keep the terms, just the ones that she ends with "Thud" are "A dud", and a ring's dare is won just if she tells of that ring. If the peak is above the ground, a height's dare is won only if she tells of that height.
+- Proved: of the drops that keep the terms, just the ones that she ends with "Thud" are "A dud". Any other wins a ring's dare just if she tells of that ring. If the peak is above the ground, a height's dare is won only if she tells of that height.
 - Only tested: that she doesn't name a target that the pea was too low for, and that a verdict's figure fits the ones in her ending.
 
 **A best try is never worsened, and drops again as it's shown** (tries.stet).
