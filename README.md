@@ -91,6 +91,14 @@ A dare has terms, which don't count the pea, and a goal. All are open from the s
 - Each dare keeps its best try: the first win, or else the miss with the smallest figure, the earlier on a tie. Duds and drops against the terms aren't tries. A try is saved when it's let go and shown once it's over, and only a yes to "Start over" loses it.
 - The address and the copied link name your dare, and opening them takes it. An unknown dare is ignored.
 
+## Near misses
+
+- It's a near miss when the pea's center never enters a ring, but comes within that ring's own radius of its edge. That goes by the distance before it's rounded.
+- Each gets one line in her tale, at the moment when the pea is closest, with the figure that a dare's verdict would give. She tells it with or without a dare or that ring's ribbon, and whether the drop is watched or skipped.
+- It wins nothing, and nothing is saved of it. Her opening and ending take no account of it, so a pea that passed nothing else still gets "Even I can't stretch that."
+- The foot of the picture shows the latest line for a ring, hit or nearly, until her ending takes its place. A near miss has a look of its own, and makes no sound.
+- A pea can pass close under a ring without getting as high as its target, and she mentions only landmarks that it has passed. So she says "the rooster's ring on the barn" only if the pea has been as high as the barn by then, and otherwise just "the rooster's ring".
+
 ## Where the brief is silent
 
 - The pea is always on top, and isn't one of the five.
