@@ -44,6 +44,12 @@ pub fn Flight.at_moment(self, nanos: Int) -> Point {
   Point { ..thrown, y: thrown.y - gravity * seconds * seconds / 2.0 }
 }
 
+// Whether the ball is getting nearer to a point at this moment.
+pub fn Flight.is_closing_on(self, point: Point, nanos: Int) -> Bool {
+  (ball, climb) = (@at_moment(nanos), @velocity.y - gravity * F64(nanos) / 1e9)
+  (point.x - ball.x) * @velocity.x + (point.y - ball.y) * climb > 0.0
+}
+
 // The nearest millisecond to the peak, which is the one at which the ball is highest.
 pub fn Flight.peak_time(self) -> Size { to_ms(@velocity.y / gravity + 0.0005) }
 

@@ -99,20 +99,43 @@ fn first_sighting(pea: Flight, sight: Sight) -> Sighting? {
   none
 }
 
-// The least distance from the pea's center to a point, at any moment of its flight.
-pub fn closest_approach(pea: Flight, point: Point) -> F64 {
-  var was = pea.at(0), least = pea.at(0).distance_to(point)
+// How far the pea's center is from a point, at this many nanoseconds from the bounce.
+pub data Approach { moment: Size, distance: F64 }
+
+// The nearest that the pea comes to a point, in all its flight.
+pub fn closest_approach(pea: Flight, point: Point) -> Approach {
+  var closest = approach_at(pea, point, 0), was_closing = pea.is_closing_on(point, 0)
   for time in 1..=pea.duration {
-    now = pea.at(time)
-    least = min(least, now.distance_to(point))
-    if nanos_to_nearest(was, now, point) is some(nanos) {
-      least = min(least, pea.at_moment((time - 1) * nanos_per_ms + nanos).distance_to(point))
+    (began, ended) = ((time - 1) * nanos_per_ms, time * nanos_per_ms)
+    is_closing = pea.is_closing_on(point, ended)
+    if was_closing and not is_closing {
+      closest = closer(closest, approach_at(pea, point, turning(pea, point, began, ended)))
     }
 
-    was = now
+    closest = closer(closest, approach_at(pea, point, ended))
+    was_closing = is_closing
   }
 
-  least
+  closest
+}
+
+fn approach_at(pea: Flight, point: Point, moment: Size) -> Approach {
+  Approach { moment, distance: pea.at_moment(moment).distance_to(point) }
+}
+
+fn closer(earlier: Approach, later: Approach) -> Approach {
+  if later.distance < earlier.distance { later } else { earlier }
+}
+
+// The moment between these two at which the pea stops closing on a point, found by halving.
+fn turning(pea: Flight, point: Point, closing: Size, leaving: Size) -> Size {
+  var low: Size = closing, high: Size = leaving
+  while high - low > 1 {
+    middle = low + (high - low) / 2
+    if pea.is_closing_on(point, middle) { low = middle } else { high = middle }
+  }
+
+  high
 }
 
 // How far into a millisecond's travel the pea is nearest to a point, unless that's at either end.

@@ -145,8 +145,9 @@ test "a height that's only just reached still counts" {
   expect sights([:croquet, :cannonball, :golf, :marble, :basketball], -13).has(:rose_past(:porch))
 }
 
-// The pea is nearest to a point at an end of its flight, or else where it's moving square to it.
-fn solve_closest(pea: Flight, point: Point) -> F64 {
+// The least distance to a point, and after how many seconds. The pea is nearest at an end of its
+// flight, or else where it's moving square to the point.
+pub fn solve_closest(pea: Flight, point: Point) -> (F64, F64) {
   (x, y, velocity) = (pea.at(0).x - point.x, pea.at(0).y - point.y, pea.velocity)
   receding = [
     512.0,
@@ -156,27 +157,35 @@ fn solve_closest(pea: Flight, point: Point) -> F64 {
   ]
 
   end = F64(pea.duration) / 1000.0
-  var least = (x * x + y * y).sqrt()
+  var least = (x * x + y * y).sqrt(), seconds = 0.0
   for t in roots(receding, end) + [end] {
     (east, up) = (x + velocity.x * t, y + velocity.y * t - 16.0 * t * t)
-    least = min(least, (east * east + up * up).sqrt())
+    distance = (east * east + up * up).sqrt()
+    if distance < least { (least, seconds) = (distance, t) }
   }
 
-  least
+  (least, seconds)
 }
 
-// The code takes a millisecond's travel as straight, and it bends by up to 16 × 0.0005² feet.
 test "the pea comes as close to each ring as the formulas say" (balls: List<Ball>, lean: Lean) {
   pea = Drop(Stack.of(each(balls, balls.sorted_by(ball => -ball.weight))), lean).pea()
   for target in Target.all {
-    expect closest_approach(pea, target.ring()).is_near(solve_closest(pea, target.ring()), 4e-6)
+    expect closest_approach(pea, target.ring()).distance
+      .is_near(solve_closest(pea, target.ring()).0, 1e-9)
   }
 }
 
 // This pea is doing 0.6 feet a millisecond, and is level with the point midway through one.
 test "the closest approach may come between two milliseconds" {
   pea = Flight(Point { x: 0.0, y: 1.0 }, Point { x: 0.0, y: 600.0 }, 0.25)
-  expect closest_approach(pea, Point { x: 1.0, y: 1.9 }).is_near(1.0, 1e-6)
+  expect closest_approach(pea, Point { x: 1.0, y: 1.9 }).distance.is_near(1.0, 1e-9)
+}
+
+// The pea passes each of these points twice, and goes right through it once.
+test "the closer of two passes counts, going up or coming down, and is timed to the nanosecond" {
+  pea = Flight(Point { x: 0.0, y: 1.0 }, Point { x: 5.0, y: 64.0 }, 1.0)
+  moment: Size = each(1_000_400_007, 3_000_400_007)
+  expect closest_approach(pea, pea.at_moment(moment)) == Approach { moment, distance: 0.0 }
 }
 
 fn can_ring(stack: Stack, target: Target) -> Bool {

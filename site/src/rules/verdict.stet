@@ -40,7 +40,7 @@ fn judge(goal: Goal, pea: Flight) -> Verdict {
       if east > east_end { return :missed(:too_far_east, east - east_end) }
     }
     :ring(target) => if not sightings.along(pea).any(seen => seen.sight == :ringed(target)) {
-      gap = sightings.closest_approach(pea, target.ring()) - target.ring_radius
+      gap = sightings.closest_approach(pea, target.ring()).distance - target.ring_radius
       return :missed(:off_the_ring, max(gap.round().to_int_clamped(), 1))
     }
   }
