@@ -198,7 +198,7 @@ fn can_ring(stack: Stack, target: Target) -> Bool {
 }
 
 // This stack, with any of the spare balls added in their order, so that it can ring the target.
-fn built_to_ring(stack: Stack, spare: [Ball], target: Target) -> Stack? {
+pub fn built_to_ring(stack: Stack, spare: [Ball], target: Target) -> Stack? {
   for i, ball in spare {
     var taller = copy stack
     if taller.add(ball) and built_to_ring(taller, spare[i + 1..], target) is some(built) {

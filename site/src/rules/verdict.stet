@@ -4,6 +4,7 @@ import ./dares { Dare, Goal }
 import ./drop { Drop }
 import ./flight { Flight, whole_feet }
 import ./landmarks { Target }
+import ./near_misses
 import ./sightings
 import ./tale { Tale }
 
@@ -40,8 +41,8 @@ fn judge(goal: Goal, pea: Flight) -> Verdict {
       if east > east_end { return :missed(:too_far_east, east - east_end) }
     }
     :ring(target) => if not sightings.along(pea).any(seen => seen.sight == :ringed(target)) {
-      gap = sightings.closest_approach(pea, target.ring()).distance - target.ring_radius
-      return :missed(:off_the_ring, max(gap.round().to_int_clamped(), 1))
+      closest = sightings.closest_approach(pea, target.ring())
+      return :missed(:off_the_ring, near_misses.feet_off(closest, target))
     }
   }
 

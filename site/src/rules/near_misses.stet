@@ -1,0 +1,27 @@
+// The rings that the pea only just missed.
+import ./flight { Flight }
+import ./landmarks { Target }
+import ./sightings { Approach, Sighting }
+
+// The moment is when the pea was closest, in nanoseconds from the bounce.
+pub data NearMiss { target: Target, moment: Size, feet: Int }
+
+// Each ring that the pea was never in, but came within that ring's radius of, lowest first.
+pub fn along(pea: Flight, seen: [Sighting]) -> List<NearMiss> {
+  Target.all.filter_map(target => near_miss(pea, seen, target))
+}
+
+fn near_miss(pea: Flight, seen: [Sighting], target: Target) -> NearMiss? {
+  if seen.any(sighting => sighting.sight == :ringed(target)) { return none }
+  closest = sightings.closest_approach(pea, target.ring())
+  if closest.distance <= 2.0 * target.ring_radius {
+    NearMiss { target, moment: closest.moment, feet: feet_off(closest, target) }
+  } else {
+    none
+  }
+}
+
+// How far a ring was missed by, for her tale and for a dare alike.
+pub fn feet_off(closest: Approach, target: Target) -> Int {
+  max((closest.distance - target.ring_radius).round().to_int_clamped(), 1)
+}

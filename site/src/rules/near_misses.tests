@@ -1,0 +1,54 @@
+import ./balls { Ball, chest }
+import ./drop { Drop, Lean, most_lean }
+import ./stack { Stack }
+
+fn found(pea: Flight) -> List<NearMiss> { along(pea, sightings.along(pea)) }
+
+fn missed(balls: [Ball], lean: Lean) -> List<(Target, Int)> {
+  found(Drop(Stack.of(balls), lean).pea()).map(miss => (miss.target, miss.feet))
+}
+
+// These are the ticket's drops. A lean is in half degrees.
+test missed {
+  [:rubber_bands], 14        => [(:barn, 3)]
+  [:rubber_bands], 13        => []
+  [:rubber_bands], 17        => []
+  [:bowling], 20             => [(:barn, 1)]
+  [:bowling], 16             => [(:barn, 4)]
+  [:marble], 18              => []
+  [:cannonball, :jacks], -24 => [(:windmill, 2)]
+  [:rubber_bands, :bowling, :croquet, :jacks, :marble], 5 => [(:mountain, 100), (:clouds, 63)]
+  [:rubber_bands, :bowling, :croquet, :jacks, :marble], 7 => [(:mountain, 15)]
+  [:rubber_bands, :cannonball, :croquet, :jacks, :marble], 22 => [(:mountain, 8)]
+}
+
+fn expect_as_solved(pea: Flight) {
+  var solved = List<(Target, F64, F64)>()
+  for target in Target.all {
+    (distance, seconds) = sightings.solve_closest(pea, target.ring())
+    gap = distance - target.ring_radius
+    if 0.0 < gap <= target.ring_radius { solved.push((target, gap, seconds)) }
+  }
+
+  misses = found(pea)
+  expect misses.map(miss => miss.target) == solved.map(((target, _, _)) => target)
+  for i, miss in misses {
+    (_, gap, seconds) = solved[i]
+    expect if gap < 1.5 { miss.feet == 1 } else { F64(miss.feet).is_near(gap, 0.5) }
+
+    // A moment is rounded up to a whole nanosecond.
+    expect F64(miss.moment).is_near(seconds * 1e9 + 0.5, 0.6)
+  }
+}
+
+test "a near miss is found just when the formulas say" (balls: List<Ball>, lean: Lean) {
+  expect_as_solved(Drop(Stack.of(each(balls, balls.sorted_by(ball => -ball.weight))), lean).pea())
+}
+
+// Few generated drops come near a ring. These hit each one, and miss it on both sides.
+test "every ring is nearly missed at just the leans that the formulas say" {
+  set_time_limit(2m)
+  target = Target.all[each(0..Target.all.size)]
+  stack = sightings.built_to_ring(Stack(), chest, target) else panic("a ring can't be won")
+  for lean in -most_lean..=most_lean { expect_as_solved(Drop(stack, lean).pea()) }
+}
