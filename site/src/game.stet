@@ -47,8 +47,7 @@ pub live told: List<Line> = if @tale is some(tale) {
   []
 }
 
-pub live ringed =
-  Target.all.filter(target => @told.any(line => line.sighting.sight == :ringed(target)))
+pub live ringed = Target.all.filter(target => @told.any(line => line.tells(:ringed(target))))
 
 // The address names the stack, the lean and the dare, so that a reload doesn't lose them.
 fn write_address() { router.replace(link.query(@stack, @lean, @dare)) }
@@ -149,7 +148,9 @@ fn show(played: Drop, next: Scene) {
   @scene = next
   if next is :flying(time) { lookout.cut_to(camera.framing(played.pea().reach(time))) }
   if next is :knocking(index) { sound.knock(played.bounce.collisions[index].ball()) }
-  for line in @told[already_told..] { sound.announce(line.sighting.sight) }
+  for line in @told[already_told..] {
+    if line.event is :passed(sighting) { sound.announce(sighting.sight) }
+  }
 }
 
 // Ends a drop that's under way, just as if it had been watched.

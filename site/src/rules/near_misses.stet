@@ -3,8 +3,9 @@ import ./flight { Flight }
 import ./landmarks { Target }
 import ./sightings { Approach, Sighting }
 
-// The moment is when the pea was closest, in nanoseconds from the bounce.
-pub data NearMiss { target: Target, moment: Size, feet: Int }
+// The moment is when the pea was closest, in nanoseconds from the bounce. It may have been under
+// the ring, and not yet have passed the target.
+pub data NearMiss { target: Target, moment: Size, feet: Int, had_passed_target: Bool }
 
 // Each ring that the pea was never in, but came within that ring's radius of, lowest first.
 pub fn along(pea: Flight, seen: [Sighting]) -> List<NearMiss> {
@@ -15,7 +16,9 @@ fn near_miss(pea: Flight, seen: [Sighting], target: Target) -> NearMiss? {
   if seen.any(sighting => sighting.sight == :ringed(target)) { return none }
   closest = sightings.closest_approach(pea, target.ring())
   if closest.distance <= 2.0 * target.ring_radius {
-    NearMiss { target, moment: closest.moment, feet: feet_off(closest, target) }
+    moment = closest.moment
+    had_passed_target = seen.any(it => it.sight == :rose_past(target) and it.moment <= moment)
+    NearMiss { target, moment, feet: feet_off(closest, target), had_passed_target }
   } else {
     none
   }

@@ -36,6 +36,10 @@ fn expect_as_solved(pea: Flight) {
     (_, gap, seconds) = solved[i]
     expect if gap < 1.5 { miss.feet == 1 } else { F64(miss.feet).is_near(gap, 0.5) }
 
+    rising = min(seconds, pea.velocity.y / 32.0)
+    highest = pea.at(0).y + pea.velocity.y * rising - 16.0 * rising * rising
+    expect miss.had_passed_target == (highest >= F64(miss.target.height))
+
     // A moment is rounded up to a whole nanosecond.
     expect F64(miss.moment).is_near(seconds * 1e9 + 0.5, 0.6)
   }

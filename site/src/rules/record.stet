@@ -45,7 +45,9 @@ pub fn Record.add(edit self, tale: Tale) {
 
   claim every target in @ribbons {
     (old @ribbons).has(target) or any line in tale.lines {
-      line.sighting.sight == :ringed(target) and really_happened(pea, line.sighting)
+      line.event is :passed(sighting)
+        and sighting.sight == :ringed(target)
+        and really_happened(pea, sighting)
     }
   }
 

@@ -1,12 +1,33 @@
 // The storyteller's report of a drop.
 import ./drop { Drop }
 import ./flight { Flight, Point, nanos_per_ms, whole_feet }
+import ./near_misses { NearMiss }
 import ./sightings { Sight, Sighting, really_happened }
 import ./wording { Voice }
 
 pub const thud = "Thud. That pea never rose an inch, and I won't say it did."
 
-pub data Line { sighting: Sighting, text: Text }
+pub type Event = passed(Sighting) | missed(NearMiss)
+pub data Line { event: Event, text: Text }
+
+// In nanoseconds from the bounce.
+fn Line.moment(self) -> Size {
+  match @event {
+    :passed(sighting) => sighting.moment
+    :missed(miss) => miss.moment
+  }
+}
+
+pub fn Line.tells(self, sight: Sight) -> Bool {
+  @event is :passed(sighting) and sighting.sight == sight
+}
+
+pub fn Line.is_hit(self) -> Bool { @event is :passed(sighting) and sighting.sight is :ringed(_) }
+pub fn Line.is_near_miss(self) -> Bool { @event is :missed(_) }
+
+spec fn sightings_in(lines: [Line]) -> [Sighting] {
+  lines.filter_map(line => if line.event is :passed(sighting) { some(sighting) } else { none })
+}
 
 pub type Tale {
   pub readonly played: Drop,
@@ -17,20 +38,25 @@ pub type Tale {
   voice: Voice,
 }
   claim identical(@pea, @played.pea())
-  // Each line is the sentence for a landmark that the pea really passed.
+  // Each line is the sentence for a landmark that the pea really passed, or for a near miss.
   claim every line in @lines {
-    really_happened(@pea, line.sighting)
-      and line.text == wording.sentence(line.sighting.sight, @voice)
+    match line.event {
+      :passed(sighting) =>
+        really_happened(@pea, sighting) and line.text == wording.sentence(sighting.sight, @voice)
+      :missed(miss) => line.text == wording.near_miss(miss)
+    }
   }
   // She never credits the pea with a height or a distance that it hadn't reached.
   claim every line in @lines {
-    is_no_boast(line.sighting.sight, @pea.at_moment(line.sighting.moment))
+    if line.event is :passed(sighting) {
+      is_no_boast(sighting.sight, @pea.at_moment(sighting.moment))
+    }
   }
   // They're in the order that it passed them.
-  claim every i in 1..@lines.size { @lines[i - 1].sighting.moment <= @lines[i].sighting.moment }
+  claim every i in 1..@lines.size { @lines[i - 1].moment() <= @lines[i].moment() }
   // She leaves none out, and tells none twice.
-  claim sightings.leaves_none_out(@pea, @lines.map(line => line.sighting))
-  claim sightings.repeats_none(@lines.map(line => line.sighting))
+  claim sightings.leaves_none_out(@pea, sightings_in(@lines))
+  claim sightings.repeats_none(sightings_in(@lines))
   // A dud ends with a thud, and no other drop does.
   claim (@ending == thud) == @pea.is_dud()
 
@@ -44,17 +70,22 @@ spec fn is_no_boast(sight: Sight, pea: Point) -> Bool {
 
 pub fn Tale.of(drop: Drop) -> Tale {
   claim identical(result.played, drop) and identical(result.pea, drop.pea())
-  claim result.lines.map(line => line.sighting) == sightings.along(drop.pea())
+  claim sightings_in(result.lines) == sightings.along(drop.pea())
 
   pea = drop.pea()
   voice: Voice = if whole_feet(pea.peak().y) % 2 == 0 { :dry } else { :grand }
-  lines = sightings.along(pea)
-    .map(sighting => Line { sighting, text: wording.sentence(sighting.sight, voice) })
+  seen = sightings.along(pea)
+  var lines = seen.map(it => Line { event: :passed(it), text: wording.sentence(it.sight, voice) })
+  for miss in near_misses.along(pea, seen) {
+    lines.push(Line { event: :missed(miss), text: wording.near_miss(miss) })
+  }
+
+  lines.sort_by(line => line.moment())
   Tale {
     played: drop,
     pea,
     opening: opening(drop),
-    ending: ending(pea, lines.is_empty()),
+    ending: ending(pea, seen.is_empty()),
     lines,
     voice,
   }
@@ -62,33 +93,32 @@ pub fn Tale.of(drop: Drop) -> Tale {
 
 // What she has said by this many milliseconds into the flight. She never gets ahead of the pea.
 pub fn Tale.told_by(self, time: Size) -> List<Line> {
-  claim result == @lines.filter(line => line.sighting.moment <= time * nanos_per_ms)
+  claim result == @lines.filter(line => line.moment() <= time * nanos_per_ms)
   claim if time >= @pea.duration { result == @lines }
 
   // Nor does she fall behind. If the pea is past a landmark, she has told it.
   claim every sight: Sight {
     if time <= @pea.duration and sight.is_passed_at(@pea.at(time)) {
-      any line in result { line.sighting.sight == sight }
+      any line in result { line.tells(sight) }
     }
   }
 
   claim every line in result {
-    line.sighting.moment <= time * nanos_per_ms and really_happened(@pea, line.sighting)
+    line.moment() <= time * nanos_per_ms
+      and if line.event is :passed(sighting) { really_happened(@pea, sighting) }
   }
 
-  claim every i in 1..result.size { result[i - 1].sighting.moment <= result[i].sighting.moment }
+  claim every i in 1..result.size { result[i - 1].moment() <= result[i].moment() }
 
   // Any two lines are in order, so those that are left after filtering are too.
   prove every later in 0..@lines.size {
-    every earlier in 0..later {
-      @lines[earlier].sighting.moment <= @lines[later].sighting.moment
-    }
+    every earlier in 0..later { @lines[earlier].moment() <= @lines[later].moment() }
   }
 
-  @lines.filter(line => line.sighting.moment <= min(time, @pea.duration) * nanos_per_ms)
+  @lines.filter(line => line.moment() <= min(time, @pea.duration) * nanos_per_ms)
 }
 
-pub fn Tale.tells(self, sight: Sight) -> Bool { @lines.any(line => line.sighting.sight == sight) }
+pub fn Tale.tells(self, sight: Sight) -> Bool { @lines.any(line => line.tells(sight)) }
 
 fn opening(drop: Drop) -> Text {
   if drop.stack.balls.is_empty() { return "I once saw a pea dropped all by its lonesome." }

@@ -83,3 +83,31 @@ test "she says Thud just when the pea rises less than an inch, and then names no
     if inches < 1.0 { expect tale.lines.is_empty() }
   }
 }
+
+test "a near miss gives its figure, and names its target only if the pea had passed it" {
+  (feet, figure): (Int, Str) = each((1, " by 1 foot,"), (2, " by 2 feet,"))
+  for target in Target.all {
+    for had_passed_target in [true, false] {
+      text = wording.near_miss(NearMiss { target, moment: 0, feet, had_passed_target })
+      expect text.starts_with("It missed ") and text.contains(figure)
+      expect landmarks_named(text).join(" ") == if had_passed_target { target.name } else { "" }
+    }
+  }
+}
+
+// This pea peaks at 15.2 feet, under the ring that rests on the 16-foot porch roof.
+test "a near miss that's all she has to tell doesn't change her ending" {
+  tale = Tale.of(Drop(Stack.of([:basketball, :bowling]), -24))
+  expect tale.lines.map(line => line.text)
+    == ["It missed the cat's ring by 2 feet, and she never so much as opened an eye."]
+  expect tale.ending.ends_with("Even I can't stretch that.")
+}
+
+test "a near miss is told in its turn, and not before the pea is closest" {
+  tale = Tale.of(Drop(Stack.of([:cannonball, :jacks]), -24))
+  expect tale.lines.flat_map(line => landmarks_named(line.text))
+    == ["porch", "barn", "windmill", "windmill", "haystack"]
+  expect tale.lines.map(line => line.is_near_miss()) == [false, false, false, true, false]
+  expect tale.told_by(tale.pea.peak_time()).size == 3
+  expect tale.told_by(2_550).size == 3 and tale.told_by(2_650).size == 4
+}

@@ -92,3 +92,22 @@ test "a winning stack's verdict agrees with her tale at every lean" {
   dare = Dare.all[each(0..Dare.all.size)]
   for lean in -most_lean..=most_lean { expect_as_told(dare, Drop(Stack.of(winning(dare).0), lean)) }
 }
+
+test "her figure for a near miss is the verdict's, at every lean of a winning stack" {
+  set_time_limit(2m)
+  (dare, target): (Dare, Target) =
+    each((:lone_hand, :barn), (:pocketful, :pine), (:big_gun, :mountain))
+  var told = 0
+  for lean in -most_lean..=most_lean {
+    played = Drop(Stack.of(winning(dare).0), lean)
+    for line in Tale.of(played).lines {
+      if line.event is :missed(miss) and miss.target == target {
+        figure = line.text.words().list().filter_map(word => word.to_int())[0]
+        expect Verdict.of(dare, played).text() == "Missed the ring by {figure} ft"
+        told += 1
+      }
+    }
+  }
+
+  expect told > 0
+}

@@ -1,6 +1,7 @@
-// Aunt Tabitha's words. A sentence about a sight names that landmark and no other, and the rest
-// name none at all.
+// Aunt Tabitha's words. A sentence about a sight names that landmark and no other, one about a near
+// miss names its target only if the pea had passed it, and the rest name none at all.
 import ./landmarks { Place, Target }
+import ./near_misses { NearMiss }
 import ./sightings { Sight }
 
 // She has two ways to tell each height, so that her tales don't all sound the same.
@@ -12,6 +13,12 @@ pub fn sentence(sight: Sight, voice: Voice) -> Str {
     :ringed(target) => ringing(target)
     :went_past(place) => passing(place)
   }
+}
+
+pub fn near_miss(miss: NearMiss) -> Text {
+  (ring, whereabouts, upshot) = missing(miss.target)
+  named = if miss.had_passed_target { "{ring} {whereabouts}" } else { "{ring}" }
+  "It missed {named} by {miss.feet.with_noun("foot", "feet")}, and {upshot}."
 }
 
 // The pea may be a long way from the target, so these speak of height alone.
@@ -49,6 +56,20 @@ table ringing(target: Target) -> Str {
   :mountain => "It went between the horns of the mountain goat, who never even blinked."
   :balloon  => "It called in at the balloon, and stirred the Professor's tea."
   :clouds   => "It poked a hole in the clouds, and it rained pea soup till Thursday."
+}
+
+// What she calls each ring, where it is, and what came of missing it.
+table missing(target: Target) -> (Str, Str, Str) {
+  :porch    => ("the cat's ring", "on the porch", "she never so much as opened an eye")
+  :barn     => ("the rooster's ring", "on the barn", "he's been crowing about it ever since")
+  :windmill => ("the owl's ring", "on the windmill", "he didn't give a hoot")
+  :pine     => ("the crow's ring", "in the old pine", "she had plenty to say about its aim")
+  :steeple  => ("the parson's ring", "on the steeple", "he got a whole sermon out of it")
+  :kite     => ("the Tucker boy's ring", "around his kite", "he laughed himself into hiccups")
+  :geese    => ("the old gander's ring", "among the geese", "he told it to get a map")
+  :mountain => ("the goat's ring", "on Bald Mountain", "he went right on chewing")
+  :balloon  => ("the Professor's ring", "at his balloon", "he has the figures to prove it")
+  :clouds   => ("the topmost ring", "up in the clouds", "we had no rain for a month")
 }
 
 table passing(place: Place) -> Str {

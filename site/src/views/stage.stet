@@ -83,7 +83,7 @@ view Subtitle() {
   if game.scene == :landed and game.tale is some(tale) {
     <p class="subtitle" aria-hidden="true">{tale.ending}</p>
   } else if game.scene is :flying(_) {
-    line = game.told.last_where(line => line.sighting.sight is :ringed(_)) else return
+    line = game.told.last_where(line => line.is_hit()) else return
     <p class="subtitle" aria-hidden="true">{line.text}</p>
   }
 }

@@ -13,7 +13,9 @@ pub view Storyteller() {
       if game.tale is some(tale) {
         <p class="opening">{tale.opening}</p>
         for line in game.told key line.text {
-          <p class="line" class.ringer={line.sighting.sight is :ringed(_)}>{line.text}</p>
+          <p class="line" class.ringer={line.is_hit()} class.near-miss={line.is_near_miss()}>
+            {line.text}
+          </p>
         }
         if not game.scene.is_under_way() { <p class="ending">{tale.ending}</p> }
       } else {
