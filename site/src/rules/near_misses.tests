@@ -56,3 +56,20 @@ test "every ring is nearly missed at just the leans that the formulas say" {
   stack = sightings.built_to_ring(Stack(), chest, target) else panic("a ring can't be won")
   for lean in -most_lean..=most_lean { expect_as_solved(Drop(stack, lean).pea()) }
 }
+
+// Each of these is within nine millionths of a foot of another answer.
+test "the closest calls fall on the right side" {
+  (balls, lean, misses): (List<Ball>, Lean, List<(Target, Int)>) = each(
+    // At a radius from the edge.
+    ([:baseball, :rubber_bands, :croquet, :marble, :jacks], 10, [(:barn, 4)]),
+    ([:pumpkin, :golf, :ping_pong, :yarn, :bowling], -15, []),
+    // At a half foot.
+    ([:bowling, :ping_pong, :cannonball, :basketball, :croquet], -5, [(:porch, 1)]),
+    ([:pumpkin, :croquet, :yarn, :marble, :ping_pong], 18, [(:barn, 3)]),
+    // Inside the ring, for less than a millisecond.
+    ([:rubber_bands, :cannonball, :jacks, :marble, :basketball], -13, []),
+  )
+
+  expect missed(balls, lean) == misses
+  expect_as_solved(Drop(Stack.of(balls), lean).pea())
+}

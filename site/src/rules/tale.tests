@@ -111,3 +111,11 @@ test "a near miss is told in its turn, and not before the pea is closest" {
   expect tale.told_by(tale.pea.peak_time()).size == 3
   expect tale.told_by(2_550).size == 3 and tale.told_by(2_650).size == 4
 }
+
+test "she doesn't name a target before the pea is as high, even if it gets there soon after" {
+  tale = Tale.of(Drop(Stack.of([:rubber_bands, :bowling, :croquet, :jacks, :marble]), 17))
+  miss = tale.lines.find_where(line => line.is_near_miss()) else panic("there's no near miss")
+  expect tale.lines[miss].text
+    == "It missed the topmost ring by 192 feet, and we had no rain for a month."
+  expect tale.lines[miss + 1].tells(:rose_past(:clouds))
+}
