@@ -65,7 +65,7 @@ table missing(target: Target) -> (Str, Str, Str) {
   :windmill => ("the owl's ring", "on the windmill", "he didn't give a hoot")
   :pine     => ("the crow's ring", "in the old pine", "she had plenty to say about its aim")
   :steeple  => ("the parson's ring", "on the steeple", "he got a whole sermon out of it")
-  :kite     => ("the Tucker boy's ring", "around his kite", "he laughed himself into hiccups")
+  :kite     => ("the Tucker boy's ring", "around his kite", "he's laughing yet")
   :geese    => ("the old gander's ring", "among the geese", "he told it to get a map")
   :mountain => ("the goat's ring", "on Bald Mountain", "he went right on chewing")
   :balloon  => ("the Professor's ring", "at his balloon", "he has the figures to prove it")

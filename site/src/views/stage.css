@@ -61,6 +61,8 @@ text {
   text-align: center;
 }
 
+.near-miss { border: 1px dashed var(--ink); background: #dfe3e6; font-style: normal }
+
 @media (max-width: 44rem) {
   .stage { flex: none; aspect-ratio: 1 }
   text { font-size: 22px }

@@ -83,8 +83,8 @@ view Subtitle() {
   if game.scene == :landed and game.tale is some(tale) {
     <p class="subtitle" aria-hidden="true">{tale.ending}</p>
   } else if game.scene is :flying(_) {
-    line = game.told.last_where(line => line.is_hit()) else return
-    <p class="subtitle" aria-hidden="true">{line.text}</p>
+    line = game.told.last_where(line => line.is_hit() or line.is_near_miss()) else return
+    <p class="subtitle" class.near-miss={line.is_near_miss()} aria-hidden="true">{line.text}</p>
   }
 }
 

@@ -1,6 +1,6 @@
-import test_tabs { BrowserTab, css, open_tab, wait }
+import test_tabs { BrowserTab, becomes_true, css, open_tab, wait }
 
-import ../helpers { build_the_best, drawn_at, press_drop, take_dare }
+import ../helpers { altimeter, build_the_best, drawn_at, drop_and_skip, press_drop, take_dare }
 
 with test_tabs
 
@@ -132,4 +132,36 @@ test "handing the focus on never scrolls the page" {
   wait(1s)
   expect tab.is_focused("Let ’er drop!") and tab.bounding_box(css("h1")).y == top
   expect not (0.0 <= tab.bounding_box("Let ’er drop!").y < 300.0)
+}
+
+// The pea peaks at 86 feet after 2.3 seconds, and is closest to the ring after 2.6.
+test "a near miss is at the foot of the picture from when it's told until her ending" {
+  set_time_limit(2m)
+  line = "It missed the owl's ring on the windmill by 2 feet, and he didn't give a hoot."
+  tab = open_tab("/?stack=cannonball-jacks&lean=-24")
+  tab.set_frame_rate(20)
+  press_drop(tab)
+  expect becomes_true(10s, () => altimeter(tab) == ["86 ft"])
+  expect tab.count(css(".near-miss, .subtitle")) == 0
+  expect becomes_true(2s, () => tab.count(css(".tale .near-miss")) == 1)
+  while tab.is_visible("Skip ahead") {
+    expect tab.texts(css(".subtitle.near-miss")) == [line] and tab.count(css(".won, .burst")) == 0
+    wait(100ms)
+  }
+
+  expect tab.has_text(css(".subtitle:not(.near-miss)"), "It got 86 feet up")
+  watched = tab.texts(css(".tale p"))
+  drop_and_skip(tab)
+  expect tab.texts(css(".tale p")) == watched and watched[4] == line
+}
+
+test "a near miss takes a hit's place at the foot of the picture, and doesn't look like it" {
+  set_time_limit(2m)
+  tab = open_tab("/?stack=rubber_bands-bowling-croquet-jacks-marble&lean=7")
+  tab.set_frame_rate(10)
+  press_drop(tab)
+  expect becomes_true(12s, () => tab.count(css(".subtitle")) == 1)
+  expect tab.has_text(css(".subtitle:not(.near-miss)"), "It poked a hole in the clouds")
+  expect becomes_true(5s, () => tab.count(css(".subtitle.near-miss")) == 1)
+  expect tab.has_text(css(".subtitle"), "on Bald Mountain by 15 feet")
 }
