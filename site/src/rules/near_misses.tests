@@ -2,7 +2,10 @@ import ./balls { Ball, chest }
 import ./drop { Drop, Lean, most_lean }
 import ./stack { Stack }
 
-fn found(pea: Flight) -> List<NearMiss> { along(pea, sightings.along(pea)) }
+fn found(pea: Flight) -> List<NearMiss> {
+  seen = sightings.along(pea)
+  Target.all.filter_map(target => NearMiss.of(pea, seen, target))
+}
 
 fn missed(balls: [Ball], lean: Lean) -> List<(Target, Int)> {
   found(Drop(Stack.of(balls), lean).pea()).map(miss => (miss.target, miss.feet))

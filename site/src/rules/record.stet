@@ -55,6 +55,11 @@ pub fn Record.add(edit self, tale: Tale) {
     @ribbons.has(target) == ((old @ribbons).has(target) or tale.tells(:ringed(target)))
   }
 
+  // A near miss wins nothing.
+  claim every line in tale.lines {
+    if line.event is :missed(miss) { @ribbons.has(miss.target) == (old @ribbons).has(miss.target) }
+  }
+
   prove identical(pea.peak(), pea.at(min(pea.peak_time(), pea.duration)))
   prove every target: Target {
     if ever_passes(pea, :ringed(target)) { tale.tells(:ringed(target)) }

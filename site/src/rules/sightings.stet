@@ -104,6 +104,10 @@ pub data Approach { moment: Size, distance: F64 }
 
 // The nearest that the pea comes to a point, in all its flight.
 pub fn closest_approach(pea: Flight, point: Point) -> Approach {
+  claim result.moment <= pea.duration * nanos_per_ms
+  claim identical(result.distance, pea.at_moment(result.moment).distance_to(point))
+  claim every time in 0..=pea.duration { not (pea.at(time).distance_to(point) < result.distance) }
+
   var closest = approach_at(pea, point, 0), was_closing = pea.is_closing_on(point, 0)
   for time in 1..=pea.duration {
     (began, ended) = ((time - 1) * nanos_per_ms, time * nanos_per_ms)
@@ -129,6 +133,8 @@ fn closer(earlier: Approach, later: Approach) -> Approach {
 
 // The moment between these two at which the pea stops closing on a point, found by halving.
 fn turning(pea: Flight, point: Point, closing: Size, leaving: Size) -> Size {
+  claim result <= leaving
+
   var low: Size = closing, high: Size = leaving
   while high - low > 1 {
     middle = low + (high - low) / 2

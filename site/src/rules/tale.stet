@@ -1,6 +1,7 @@
 // The storyteller's report of a drop.
 import ./drop { Drop }
 import ./flight { Flight, Point, nanos_per_ms, whole_feet }
+import ./landmarks { Target }
 import ./near_misses { NearMiss }
 import ./sightings { Sight, Sighting, really_happened }
 import ./wording { Voice }
@@ -22,6 +23,10 @@ pub fn Line.tells(self, sight: Sight) -> Bool {
   @event is :passed(sighting) and sighting.sight == sight
 }
 
+pub spec fn Line.misses(self, target: Target) -> Bool {
+  @event is :missed(miss) and miss.target == target
+}
+
 pub fn Line.is_hit(self) -> Bool { @event is :passed(sighting) and sighting.sight is :ringed(_) }
 pub fn Line.is_near_miss(self) -> Bool { @event is :missed(_) }
 
@@ -39,13 +44,7 @@ pub type Tale {
 }
   claim identical(@pea, @played.pea())
   // Each line is the sentence for a landmark that the pea really passed, or for a near miss.
-  claim every line in @lines {
-    match line.event {
-      :passed(sighting) =>
-        really_happened(@pea, sighting) and line.text == wording.sentence(sighting.sight, @voice)
-      :missed(miss) => line.text == wording.near_miss(miss)
-    }
-  }
+  claim every line in @lines { is_true(line, @pea, @voice) }
   // She never credits the pea with a height or a distance that it hadn't reached.
   claim every line in @lines {
     if line.event is :passed(sighting) {
@@ -57,8 +56,36 @@ pub type Tale {
   // She leaves none out, and tells none twice.
   claim sightings.leaves_none_out(@pea, sightings_in(@lines))
   claim sightings.repeats_none(sightings_in(@lines))
+  // Each near miss gets one line.
+  claim every target: Target {
+    @lines.count(line => line.misses(target))
+      == if near_misses.nearly_hits(@pea, target) { 1 } else { 0 }
+  }
+  // She never says that the pea missed a ring that it hit.
+  claim every line in @lines {
+    if line.event is :missed(miss) {
+      not sightings.ever_passes(@pea, :ringed(miss.target))
+        and not @lines.any(other => other.tells(:ringed(miss.target)))
+    }
+  }
+  // Nor does a near miss name a target that she hasn't seen it pass.
+  claim every line in @lines {
+    if line.event is :missed(miss) and miss.had_passed_target {
+      any other in @lines {
+        other.tells(:rose_past(miss.target)) and other.moment() <= miss.moment
+      }
+    }
+  }
   // A dud ends with a thud, and no other drop does.
   claim (@ending == thud) == @pea.is_dud()
+
+spec fn is_true(line: Line, pea: Flight, voice: Voice) -> Bool {
+  match line.event {
+    :passed(sighting) =>
+      really_happened(pea, sighting) and line.text == wording.sentence(sighting.sight, voice)
+    :missed(miss) => near_misses.is_true_of(pea, miss) and line.text == wording.near_miss(miss)
+  }
+}
 
 spec fn is_no_boast(sight: Sight, pea: Point) -> Bool {
   match sight {
@@ -72,15 +99,27 @@ pub fn Tale.of(drop: Drop) -> Tale {
   claim identical(result.played, drop) and identical(result.pea, drop.pea())
   claim sightings_in(result.lines) == sightings.along(drop.pea())
 
+  // A near miss has no say in her ending.
+  claim result.ending == ending(drop.pea(), sightings.along(drop.pea()).is_empty())
+
   pea = drop.pea()
   voice: Voice = if whole_feet(pea.peak().y) % 2 == 0 { :dry } else { :grand }
   seen = sightings.along(pea)
   var lines = seen.map(it => Line { event: :passed(it), text: wording.sentence(it.sight, voice) })
-  for miss in near_misses.along(pea, seen) {
-    lines.push(Line { event: :missed(miss), text: wording.near_miss(miss) })
+  for done, target in Target.all {
+    invariant sightings_in(lines) == seen
+    invariant every i in 1..lines.size { lines[i - 1].moment() <= lines[i].moment() }
+    invariant every line in lines { is_true(line, pea, voice) }
+    invariant every other: Target {
+      lines.count(line => line.misses(other))
+        == if Target.all[..done].has(other) and near_misses.nearly_hits(pea, other) { 1 } else { 0 }
+    }
+
+    miss = NearMiss.of(pea, seen, target) else continue
+    turn = lines.partition_point(line => line.moment() <= miss.moment)
+    lines.insert(turn, Line { event: :missed(miss), text: wording.near_miss(miss) })
   }
 
-  lines.sort_by(line => line.moment())
   Tale {
     played: drop,
     pea,

@@ -116,6 +116,16 @@ pub proof fn agrees_on_heights(dare: Dare, played: Drop) {
   }
 }
 
+// A near miss never wins its ring's dare, and a verdict that has a figure has hers.
+pub proof fn agrees_on_near_misses(dare: Dare, played: Drop) {
+  claim every line in Tale.of(played).lines {
+    if line.event is :missed(miss) and dare.goal == :ring(miss.target) {
+      Verdict.of(dare, played) is (:against_terms | :dud)
+        or Verdict.of(dare, played) == :missed(:off_the_ring, miss.feet)
+    }
+  }
+}
+
 pub fn Verdict.text(self) -> Text {
   match self {
     :against_terms => "Against the terms"
