@@ -1,6 +1,6 @@
 # The Tallest Bounce
 
-A tall tale with honest physics. Drop a stack of balls, so that each hands its rebound to the one above, and see whether the pea on top clears the porch roof or reaches the clouds. Aunt Tabitha tells everyone what it passed.
+A tall tale with honest physics. Drop a stack of balls, so that each hands its rebound to the one above, and see whether the pea on top clears the porch roof or reaches the clouds. Aunt Tabitha tells everyone what it passed, and which rings it only just missed.
 
 1. **Stack** up to five of the chest's twelve balls under the pea, and drag them into order.
 2. **Lean** the stack up to 12° either way, and let it drop.
@@ -44,6 +44,11 @@ The rules are in site/src/rules. The drawings are in art/, the rest of the marku
 - Proved: no landmark that the pea had reached at a whole millisecond is left out. The part that's told by a given moment is exactly the lines up to that moment.
 - Where that stops: the claims and the code share one formula for the flight and one test for being inside a ring, and the claims don't look at every moment between two milliseconds.
 - Only tested: that the heights, the places and the rings are passed when algebra says and in its order, even by a pea that's in and out of a ring within a millisecond. Also that each sentence names its own landmark and no other, that her opening and ending name none, that each line for a target speaks of height alone, and the figures in her ending.
+
+**A near miss is told truly, and wins nothing** (near_misses.stet, sightings.stet, tale.stet, record.stet, verdict.stet).
+- Proved: she never tells a near miss of a ring that she says was hit, or that the pea was in at a whole millisecond. A near miss gives no ribbon for its ring, and doesn't win that ring's dare. If that dare's verdict has a figure, it's hers.
+- Proved: any other ring gets one line if the closest approach that was found is within its radius of its edge, and otherwise none. The line is in order among the rest, at that approach's moment, and its figure is that distance to the nearest foot but at least 1, give or take a millionth of a foot. The pea really was that close at that moment, and no closer at any whole millisecond.
+- Only tested: that it was no closer between two milliseconds either. The near misses, their figures and their moments are compared with algebra, down to calls that turn on a millionth of a foot. Also that a line's words give its figure, and name its target only if the pea had been that high, and where the page shows it.
 
 **The tale, the picture and the record agree on a dud** (flight.stet, tale.stet, record.stet).
 - Proved: a dud ends with her "Thud" line, no other drop does, and a dud is never counted toward the record or the ribbons.
@@ -107,7 +112,7 @@ A dare has terms, which don't count the pea, and a goal. All are open from the s
 - A knock is as lively as the duller of its two balls. A light ball under a heavy one could rattle forever, so two things jam together at their twelfth knock. Most tall stacks jam.
 - Once the stack has parted, nothing collides again. The balls pass in front of the scenery and of each other, and stay where they land. The spent ones are drawn spilling aside, which is only for show.
 - The pea passes a target when its center gets as high, wherever it is. So Aunt Tabitha speaks only of its height, and never says that it went by or over the target, or touched it.
-- The pea passes a place on the ground when it gets as far. It wins a ring when its center is inside, however briefly. Each landmark is told once, and not again on the way down.
+- The pea passes a place on the ground when it gets as far. It wins a ring when its center is inside, however briefly. Each landmark is told once, and not again on the way down. A near miss is of the ring, so it may name a target that she has already told of.
 - A drop is a dud if the pea rises less than an inch above where it left the stack. It ends with a "Thud", has no height, and changes nothing that's saved, but it has its trail, its tip and its slow replay. Every other drop's height is measured from the ground.
 - A drop that isn't a dud counts as soon as it's let go, even if it's skipped or the page is closed, but what it won isn't shown until it's over. With reduced motion, every drop is skipped.
 - A record that's already saved is kept as it is, even if its stack would now give another height or be a dud.
