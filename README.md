@@ -21,59 +21,62 @@ It's HTML and SVG, written in Stet, whose pages are experimental. It has only be
 
 The rules are in site/src/rules. The drawings are in art/, the rest of the markup is in views/, and the state is in the files beside those folders.
 
+Three gaps are shared by the rules below:
+- **The flight's formula is only tested.** The proofs take it as given, along with the checks for a dud and for being inside a ring. Tests cover where a ball starts, its speed at each lean, that leaning adds no energy, and its path, peak and landing. Two proofs about heights assume that the peak is above the ground. A flight ends at the last whole millisecond before the ground.
+- **The proofs look at the pea once a millisecond.** That she misses nothing in between, such as a grazed ring or a closer pass, is only tested, against algebra.
+- **What the page says and draws is only tested.** That includes the slow replay, and the wording of her lines and of the verdicts.
+
 **Collisions are handled in time order** (column.stet, bounce.stet).
-- Proved: each collision of a bounce is reached by coasting forward from the one before, with no ball passing into another or into the millstone. The two that collide were closing, and exactly touching. Time is never rounded, however quick a rattle gets. The bounce always ends, and no collision is left over.
-- Only tested: that no speed overflows, which is checked for all 108,385 stacks that can be built.
+- Proved: each collision is the next to happen, between two things that are touching and closing. No ball passes into another or into the millstone. Time is never rounded, however quick a rattle gets. The bounce always ends, with no collision left over.
+- Only tested: that no speed overflows, for all 108,385 stacks that can be built.
 
 **No collision creates energy** (impact.stet, knock_laws.stet, column.stet, bounce.stet).
-- Proved: the balls' energy after each collision is at most what it was before, and never more than they landed with. The bounce is in whole numbers, so that's exact, rounding included.
-- Proved: a knock changes the speed of no ball but the two that meet and any that are jammed to them. The two part as lively as the duller one, or jam at their twelfth knock, and momentum is kept unless they're against the millstone. Those allow for rounding each speed by less than a billionth of the landing speed.
-- Only tested: every stack bounces, knock for knock, as a separate model with the same rounding of speeds says, and ends within a millionth of the landing speed of one that doesn't round them. Every stack of two balls, and four taller ones, also end as a slow simulation in small steps says, and 43 of those stacks jam.
+- Proved: the balls' energy after each collision is at most what it was before, and never more than they landed with. That's exact, rounding included.
+- Proved: a knock changes the speed of only the two balls that meet, and any that are jammed to them. It's as lively as the duller of the two, or jams them if it's their twelfth. Momentum is kept, unless they're against the millstone. Each speed may be rounded by less than a billionth of the landing speed.
+- Only tested: every stack bounces, knock for knock, as a separate model says, and the rounding changes no final speed by more than a millionth of the landing speed. Every stack of two balls, and four taller ones, also end as a simulation in small steps says, jams included.
 
 **A drop is of the player's stack** (drop.stet, flight.stet).
-- Proved: the bounce begins with that stack falling and the pea on top, and ends with the same balls in the same order. Each ball's flight is worked out from its own place in the stack and the speed that this bounce left it with, and the flight that's told and scored is the pea's.
-- Only tested: the working out itself, which is in floats. That's where a ball starts, its speed in feet per second at each lean, that leaning adds no energy, and that the flight is the right parabola, with the right peak and end.
+- Proved: the bounce begins with that stack falling and the pea on top, and ends with the same balls in the same order. Each ball flies off from its own place, with the speed that the bounce left it. The flight that's told and scored is the pea's.
 
 **Each ball appears only once** (stack.stet).
 - Proved: no stack has a ball twice or more than five balls, whether it came from the chest, a link or a saved record. A ball from the chest is refused only if it's already there or the stack is full.
-- Proved: a stack that's built from a list, as it is for a link, the record or a reordering, has the list's first five different balls in their order, leaving out any pea. Putting a ball back leaves the rest in order.
-- Only tested: that a link's text reads back as its stack, which is checked for every stack.
+- Proved: a stack that's built from a link, the record or a reordering has the first five different balls listed, in their order, leaving out any pea. Putting a ball back leaves the rest in order.
+- Only tested: that a link's text reads back as its stack, for every stack.
 
 **The storyteller mentions only landmarks that the pea passed, in order** (sightings.stet, tale.stet).
-- Proved: each landmark line of a tale is the sentence for something that the pea's flight had reached at that nanosecond. It hadn't a nanosecond earlier, nor at any whole millisecond before. The lines are in the order of those moments, and none is told twice.
-- Proved: no landmark that the pea had reached at a whole millisecond is left out. The part that's told by a given moment is exactly the lines up to that moment.
-- Where that stops: the claims and the code share one formula for the flight and one test for being inside a ring, and the claims don't look at every moment between two milliseconds.
-- Only tested: that the heights, the places and the rings are passed when algebra says and in its order, even by a pea that's in and out of a ring within a millisecond. Also that each sentence names its own landmark and no other, that her opening and ending name none, that each line for a target speaks of height alone, and the figures in her ending.
+- Proved: she tells of passing a height or a place, or of hitting a ring, only if the pea did. She tells each once, in the order that they first happened, and leaves none out. She's never ahead of the pea or behind it.
+- Only tested: that each sentence names its own landmark and no other, that a target's line speaks of height alone, and that her opening and ending name no landmark. Also the figures in her ending.
+- The exception is a near miss, which names a ring that the pea didn't hit. That it names the ring's target only if the pea had been that high is only tested.
 
 **A near miss is told truly, and wins nothing** (near_misses.stet, sightings.stet, tale.stet, record.stet, verdict.stet).
-- Proved: she never tells a near miss of a ring that she says was hit, or that the pea was in at a whole millisecond. A near miss gives no ribbon for its ring, and doesn't win that ring's dare. If that dare's verdict has a figure, it's hers.
-- Proved: any other ring gets one line if the closest approach that was found is within its radius of its edge, and otherwise none. The line is in order among the rest, at that approach's moment, and its figure is that distance to the nearest foot but at least 1, give or take a millionth of a foot. The pea really was that close at that moment, and no closer at any whole millisecond.
-- Only tested: that it was no closer between two milliseconds either. The near misses, their figures and their moments are compared with algebra, down to calls that turn on a millionth of a foot. Also that a line's words give its figure, and name its target only if the pea had been that high, and where the page shows it.
+- Proved: she never tells a near miss of a ring that the pea hit. A near miss wins neither that ring's ribbon nor its dare. If that dare's verdict has a figure, it's the same as hers.
+- Proved: a ring that wasn't hit gets one line if the pea came within the ring's radius of its edge, and otherwise none. The line comes at the moment when the pea was closest. Its figure is the distance to the edge, to the nearest foot but at least 1.
 
 **The tale, the picture and the record agree on a dud** (flight.stet, tale.stet, record.stet).
 - Proved: a dud ends with her "Thud" line, no other drop does, and a dud is never counted toward the record or the ribbons.
-- Only tested: that a dud is just a pea that rises less than an inch, since the claims and the code share that test. Also that the picture shows no height or praise for a dud, and that what's saved isn't touched.
+- Only tested: that the picture shows no height or praise for a dud, and that what's saved isn't touched.
 
 **The record is what the pea earned** (record.stet, app.stet).
-- Proved: counting a drop makes the record the greater of what it was and the pea's peak in whole feet, and keeps the stack and the lean that first got there. If the peak is above the ground, which is only tested, a raised record is a height that the flight really reached.
-- Proved: counting a drop never takes a ribbon away, and gives one for just the rings in its tale.
-- Proved: no control can save anything except by counting a drop, keeping the sound's setting or forgetting the record and the tries, and the page forgets only after a yes to "Forget your record, your ribbons and your best tries at the dares?". Claims about a page's handlers are experimental.
-- Only tested: that the few lines of `prizes.count` and `sound.save_muting` do just those first two jobs, and so never lower the record, take a ribbon or worsen a best try. Also that the page saves each drop as it's let go, and praises it only for what it won, whatever another tab does. A saved record that's edited by hand is believed.
+- Proved: counting a drop makes the record the greater of what it was and the pea's peak in whole feet. The record keeps the stack and the lean that first got there.
+- Proved: counting a drop never takes a ribbon away, and gives one for just the rings that she says were hit.
+- Proved: what's saved is changed only by counting a drop, keeping the sound's setting, or starting over. Starting over needs a yes to "Forget your record, your ribbons and your best tries at the dares?". Stet's proofs about a page's controls are experimental.
+- Only tested: that the few lines which save a drop or the sound's setting (`prizes.count` and `sound.save_muting`) never lower the record, take a ribbon or worsen a best try. Also that the page saves each drop as it's let go, and praises it only for what it won, whatever another tab does.
+- A saved record that's edited by hand is believed. If two tabs save within a few milliseconds, one drop can be lost from the record or the best tries.
 
 **A dare is won only by a drop that kept its terms and met its goal** (dares.stet, verdict.stet).
-- Proved: a drop's verdict is "Against the terms" just if its stack breaks them, or else "A dud" just if it's one, or else "Dare won!" just if it met the goal. The claim spells out the eight dares apart from their table. Every miss is by a foot or more, and a height's or a landing's is the whole feet to the target or to the range's nearer end.
-- Only tested: that every dare can be won, how far a ring was missed by, which is compared with algebra, and the verdicts' wording. Also that the page judges a drop by the dare that you had when you let go.
+- Proved: for each of the eight dares, the verdict is the first of these that's true: "Against the terms", "A dud", "Dare won!", or a miss by a foot or more. A height's or a landing's miss is the whole feet to the target, or to the range's nearer end.
+- Only tested: that every dare can be won, and a ring's figure when it's too far off to be a near miss. Also that the page judges a drop by the dare that you had when you let go.
 
 **A verdict never disagrees with her tale** (verdict.stet).
-- Proved: of the drops that keep the terms, just the ones that she ends with "Thud" are "A dud". Any other wins a ring's dare just if she tells of that ring. If the peak is above the ground, a height's dare is won only if she tells of that height.
+- Proved, for a drop that keeps the terms: it's "A dud" exactly when she says "Thud". Otherwise it wins a ring's dare exactly when she says that it hit that ring, and wins a height's dare only if she says that it got that high.
 - Only tested: that she doesn't name a target that the pea was too low for, and that a verdict's figure fits the ones in her ending.
 
 **A best try is never worsened, and drops again as it's shown** (tries.stet).
-- Proved: a try's verdict is the one that its own stack and lean get, and is a win or a miss. That holds even for a saved try that's edited by hand, since no verdict is saved.
-- Proved: counting a try makes it the best just if it's the dare's first try, its first win, or a miss with a smaller figure than a best that's a miss. It changes no other dare's.
-- Only tested: that the page saves each try as it's let go and shows it once it's over, that another tab doesn't undo it, and that the list's button builds it. As with the record, a browser has no lock to stop two tabs that save within a few milliseconds from losing one drop.
+- Proved: a best try's verdict is the one that its own stack and lean get, and is a win or a miss. That holds even if it's edited by hand, since no verdict is saved.
+- Proved: a try becomes the best exactly when it's the dare's first try, its first win, or a smaller miss than a best that's a miss. It changes no other dare's.
+- Only tested: that the page saves each try as it's let go and shows it once it's over, that another tab doesn't undo it, and that the list's button builds it.
 
-All that the page draws is only tested, as are the facts that every ring can be won, that the address keeps the stack and the dare, and that no button loses the keyboard's place. No test listens to the sound.
+It's also only tested that every ring can be won, that the address keeps the stack and the dare, and that no button loses the keyboard's place. No test listens to the sound.
 
 ## The dares
 
