@@ -29,3 +29,33 @@ All but the last was on the release build, in Chromium.
 - Dragging a ball in mid-air, removing one during a keyboard move, double clicks, dropping twice, and getting a stack back from the record.
 - A phone both ways up, dark mode, reduced motion, and the longest replay, of 64 knocks. I didn't listen to the sound.
 - The slow replay's gaps for all 108,385 stacks. None is negative or too large to draw.
+
+## 2027-01-09, a second review, at 3eea08b
+
+One more small bug. The code hasn't changed since the review above, so what that found still stands.
+
+### The bug: starting over in mid-air announces ribbons that the player doesn't have
+
+- **Input:** with nothing saved, drop rubber-band ball, bowling ball, croquet ball, jacks ball, marble at 3.5° east. In the 12 seconds before the pea lands, press "How to play", "Start over" and "Forget them".
+- **Right answer:** no ribbon is announced, since the player has just given them all up. The page already holds back the verdict here. It holds back the ribbon's message too when it's another tab that clears the record, and a test in prizes.tests has the rule: "a drop is only praised for what it won and still holds".
+- **What it did:** after the yes, it showed "A blue ribbon for the clouds!", while the targets read "0 cleared · 0 ribbons". With the other nine ribbons saved beforehand, it also showed "That's every ribbon in the county. Nobody will ever believe you." What's saved was right.
+
+### For the owner to decide
+
+- **On a phone, scrolling the page can change the lean.** The slider spans the screen, between the picture and the chest. An upward swipe that began on its track scrolled the page, and also turned 3.5° east into 7.5° west. In mid-air, it ended the drop too. It's the browser's own slider, and the touch was emulated.
+- **The tip "Heavy goes at the bottom" can make a stack much worse.** Croquet ball, yarn, pumpkin, basketball, golf ball, upright, gets 244 feet and that tip. The same balls from heavy to light get 15 feet. By my model, sorting lowers 6,162 of the 106,799 stacks that get the tip.
+- **In high-contrast mode (forced colors), the replay's bars are blank,** for both speed and energy. Its figures still show.
+- **On a screen 320 pixels wide,** the title runs under the link button, with this machine's fonts. At 320 by 568, a ribbon's message also covers "Let ’er drop!" until it goes.
+- **"Now lean it" comes back** if a stack that was dropped upright is leaned and then stood up again. README.md says "hasn't been leaned since", and the test says "still stands so". The page seems right, and README.md loose.
+
+### What I tried, and found right
+
+All of it was on the release build, in Chromium.
+
+- 2,168 random moves against my own model of the page: stacking, leaning, dares, "Build", the record's button, links, reloads and starting over, in mid-air and after. They had 701 drops, of which 487 were tries. Every verdict, best try, record and ribbon that I compared agreed.
+- Winning all eight dares, reloading, and then building and winning each again from the list. Each goal's mark is in view on a phone.
+- The slow replay of 150 random stacks, 3,717 knocks in all. Every speed, jam and total of energy agreed with my model, and the energy never rose.
+- The notes that the page plays, by logging them, though I didn't listen. There are none for a near miss, when it's muted in mid-air, or for a win whose dare is put down in mid-air.
+- The focus through every dialog and a ribbon's message, reordering by touch, a double tap on a dare, and large text.
+- Scrolling back through a long tale and dropping again, Back and Forward between two links, and clearing the site's storage from another tab.
+- Letting go of the tallest stack on a ring's dare, which took 0.4 seconds with the processor slowed six times.
