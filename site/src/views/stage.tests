@@ -165,3 +165,74 @@ test "a near miss takes a hit's place at the foot of the picture, and doesn't lo
   expect becomes_true(5s, () => tab.count(css(".subtitle.near-miss")) == 1)
   expect tab.has_text(css(".subtitle"), "on Bald Mountain by 15 feet")
 }
+
+fn foot(tab: BrowserTab) -> Text { tab.texts(css(".subtitle")).join("") }
+
+fn drop_watched(query: Str) -> BrowserTab {
+  tab = open_tab("/?{query}")
+  tab.set_frame_rate(10)
+  press_drop(tab)
+  tab
+}
+
+fn wait_for_landing(tab: BrowserTab) {
+  expect becomes_true(13s, () => not tab.is_visible("Skip ahead"))
+}
+
+const cats_drop = "stack=basketball-baseball&lean=-8"
+const cats_line = "It parted the fur of the cat on the porch, who has not spoken to me since."
+
+const cats_ending =
+  "It got 40 feet up, and came down 15 feet to the west. And that's the honest truth."
+
+test "a ring's line outstays the landing, which her tale and the ribbon don't wait for" {
+  set_time_limit(2m)
+  tab = drop_watched(cats_drop)
+  expect becomes_true(10s, () => tab.count(css(".tale .ringer")) == 1)
+  expect foot(tab) == cats_line
+  wait(500ms)
+  expect tab.texts(css(".ending, .score")) == [cats_ending, "2 cleared · 1 ribbon"]
+  wait(3300ms)
+  expect foot(tab) == cats_line
+  wait(300ms)
+  expect foot(tab) == cats_ending
+  drop_and_skip(tab)
+  expect foot(tab) == cats_ending
+}
+
+test "a second ring's line waits its turn, and her ending waits for that" {
+  set_time_limit(2m)
+  hit = "It poked a hole in the clouds, and it rained pea soup till Thursday."
+  miss = "It missed the goat's ring on Bald Mountain by 15 feet, and he went right on chewing."
+  tab = drop_watched("stack=rubber_bands-bowling-croquet-jacks-marble&lean=7")
+  expect becomes_true(12s, () => foot(tab) == hit)
+  wait(3800ms)
+  expect tab.texts(css(".subtitle:not(.near-miss)")) == [hit]
+  expect tab.is_visible("A blue ribbon for the clouds!")
+  for pause in [300ms, 3700ms] {
+    wait(pause)
+    expect tab.texts(css(".subtitle.near-miss")) == [miss]
+  }
+
+  wait(300ms)
+  expect tab.has_text(css(".subtitle:not(.near-miss)"), "It got 5,580 feet up")
+}
+
+test "changing the lean clears a line that's outstaying its drop, and the next drop doesn't get it" {
+  set_time_limit(2m)
+  tab = drop_watched("stack=croquet-golf-marble&lean=2")
+  wait_for_landing(tab)
+  wait(1s)
+  expect foot(tab)
+    == "It missed the rooster's ring on the barn by 2 feet,"
+      + " and he's been crowing about it ever since."
+  tab.type("Lean", "0")
+  expect foot(tab) == ""
+  press_drop(tab)
+  while tab.is_visible("Skip ahead") {
+    expect foot(tab) == ""
+    wait(100ms)
+  }
+
+  expect foot(tab).contains("right where it started")
+}
