@@ -1,6 +1,14 @@
+import random
 import test_tabs { BrowserTab, becomes_true, css, open_tab, wait }
 
-import ../helpers { altimeter, build_the_best, drawn_at, drop_and_skip, press_drop, take_dare }
+import ../helpers {
+  altimeter, build_the_best, drawn_at, drop_and_skip, pick, press_drop, take_dare,
+}
+import ../rules/balls { chest }
+import ../rules/drop { Drop }
+import ../rules/link
+import ../rules/stack { Stack }
+import ../rules/tale { Tale }
 
 with test_tabs
 
@@ -169,7 +177,7 @@ test "a near miss takes a hit's place at the foot of the picture, and doesn't lo
 fn foot(tab: BrowserTab) -> Text { tab.texts(css(".subtitle")).join("") }
 
 fn drop_watched(query: Str) -> BrowserTab {
-  tab = open_tab("/?{query}")
+  tab = open_tab("/{query}")
   tab.set_frame_rate(10)
   press_drop(tab)
   tab
@@ -179,7 +187,7 @@ fn wait_for_landing(tab: BrowserTab) {
   expect becomes_true(13s, () => not tab.is_visible("Skip ahead"))
 }
 
-const cats_drop = "stack=basketball-baseball&lean=-8"
+const cats_drop = "?stack=basketball-baseball&lean=-8"
 const cats_line = "It parted the fur of the cat on the porch, who has not spoken to me since."
 
 const cats_ending =
@@ -204,7 +212,7 @@ test "a second ring's line waits its turn, and her ending waits for that" {
   set_time_limit(2m)
   hit = "It poked a hole in the clouds, and it rained pea soup till Thursday."
   miss = "It missed the goat's ring on Bald Mountain by 15 feet, and he went right on chewing."
-  tab = drop_watched("stack=rubber_bands-bowling-croquet-jacks-marble&lean=7")
+  tab = drop_watched("?stack=rubber_bands-bowling-croquet-jacks-marble&lean=7")
   expect becomes_true(12s, () => foot(tab) == hit)
   wait(3800ms)
   expect tab.texts(css(".subtitle:not(.near-miss)")) == [hit]
@@ -220,7 +228,7 @@ test "a second ring's line waits its turn, and her ending waits for that" {
 
 test "changing the lean clears a line that's outstaying its drop, and the next drop doesn't get it" {
   set_time_limit(2m)
-  tab = drop_watched("stack=croquet-golf-marble&lean=2")
+  tab = drop_watched("?stack=croquet-golf-marble&lean=2")
   wait_for_landing(tab)
   wait(1s)
   expect foot(tab)
@@ -235,4 +243,83 @@ test "changing the lean clears a line that's outstaying its drop, and the next d
   }
 
   expect foot(tab).contains("right where it started")
+}
+
+// What should be at the foot, going only by what her panel shows. Time is in tenths of a second.
+type Timetable { now: Int = 0, free_at: Int = 0, heard: Size = 0, turns: List<(Int, Text)> = [] }
+
+fn high_points(tab: BrowserTab) -> List<Text> {
+  tab.texts(css(".tale :is(.ringer, .near-miss, .ending)"))
+}
+
+fn Timetable.watch(edit self, tab: BrowserTab, tenths: Int) {
+  for passed in 0..=tenths {
+    if passed > 0 {
+      wait(100ms)
+      @now += 1
+    }
+
+    said = high_points(tab)
+    for text in said[@heard..] {
+      start = max(@now, @free_at)
+      @turns.push((start, text))
+      @free_at = start + 40
+    }
+
+    @heard = said.size
+    expect foot(tab) == (@turns.last_where(turn => turn.0 <= @now)?.1 else "")
+  }
+}
+
+type Control = help | corner | target | replay | dare | lean | start_over | let_go
+
+fn Timetable.press(edit self, tab: BrowserTab, control: Control) {
+  was_under_way = tab.is_visible("Skip ahead")
+  match control {
+    :help => pick(tab, ["How to play", "Got it"])
+    :corner => if tab.count(css(".corner")) == 1 { tab.click(css(".corner")) }
+    :target => tab.click(css(".ladder [data-target=kite]"))
+    :replay => pick(tab, ["Slow replay", "Close"])
+    :dare => take_dare(tab, "Big gun")
+    :lean => tab.type("Lean", if tab.value("Lean") == "7" { "5" } else { "7" })
+    :start_over => pick(tab, ["How to play", "Start over", "Forget them", "Got it"])
+    :let_go => press_drop(tab)
+  }
+
+  said = high_points(tab)
+  match (control, was_under_way) {
+    (:lean | :start_over, _) | (:corner, false) => self = Timetable { heard: said.size }
+    (:corner | :target | :replay | :dare, true) => self = Timetable {
+      heard: said.size,
+      turns: [(0, said[said.size - 1])],
+    }
+    (:let_go, false) => self = Timetable {}
+    else => {}
+  }
+}
+
+// A run takes some seconds, so there are two for each control, and the rest is drawn from a seed.
+// The control is pressed a while after the first line for a ring, and another a while after that.
+test "whatever is pressed, the foot has each ring's line for four seconds, and then her ending" {
+  set_time_limit(5m)
+  seed = each(0..2 * Control.all.size)
+  var rng = random.new(seed)
+  played = drop_near_a_ring(edit rng)
+  tab = drop_watched("{link.query(played.stack, played.lean, none)}")
+  var timetable = Timetable {}
+  while timetable.heard == 0 { timetable.watch(tab, 1) }
+  for control in [Control.all[seed / 2], Control.all[rng.below(Control.all.size)]] {
+    timetable.watch(tab, rng.below(if seed % 2 == 0 { 5 } else { 40 }))
+    timetable.press(tab, control)
+  }
+
+  timetable.watch(tab, 90)
+}
+
+fn drop_near_a_ring(edit rng: random.Rng) -> Drop {
+  loop {
+    balls = chest.filter(_ => rng.chance(0.3))
+    played = Drop(Stack.of(balls), rng.between(-24, 24))
+    if Tale.of(played).lines.any(line => line.is_hit() or line.is_near_miss()) { return played }
+  }
 }
