@@ -48,6 +48,9 @@ Three gaps are shared by the rules below:
 - Only tested: that each sentence names its own landmark and no other, that a target's line speaks of height alone, and that her opening and ending name no landmark. Also the figures in her ending.
 - The exception is a near miss, which names a ring that the pea didn't hit. That it names the ring's target only if the pea had been that high is only tested.
 
+**The foot of the picture shows only what she has told of the latest drop, in her order** (game.stet).
+- Only tested: that, and each line's four seconds, for random drops with controls pressed along the way.
+
 **A near miss is told truly, and wins nothing** (near_misses.stet, sightings.stet, tale.stet, record.stet, verdict.stet).
 - Proved: she never tells a near miss of a ring that the pea hit. A near miss wins neither that ring's ribbon nor its dare. If that dare's verdict has a figure, it's the same as hers.
 - Proved: a ring that wasn't hit gets one line if the pea came within the ring's radius of its edge, and otherwise none. The line comes at the moment when the pea was closest. Its figure is the distance to the edge, to the nearest foot but at least 1.
@@ -104,8 +107,15 @@ A dare has terms, which don't count the pea, and a goal. All are open from the s
 - It's a near miss when the pea's center never enters a ring, but comes within that ring's own radius of its edge. That goes by the distance before it's rounded.
 - Each gets one line in her tale, at the moment when the pea is closest, with the figure that a dare's verdict would give. She tells it with or without a dare or that ring's ribbon, and whether the drop is watched or skipped.
 - It wins nothing, and nothing is saved of it. Her opening and ending take no account of it, so a pea that passed nothing else still gets "Even I can't stretch that."
-- The foot of the picture shows the latest line for a ring, hit or nearly, until her ending takes its place. A near miss has a look of its own, and makes no sound.
+- It comes to the foot of the picture as a hit does, but has a look of its own, and makes no sound.
 - A pea can pass close under a ring without getting as high as its target, and she mentions only landmarks that it has passed. So she says "the rooster's ring on the barn" only if the pea has been as high as the barn by then, and otherwise just "the rooster's ring".
+
+## The foot of the picture
+
+- Each line for a ring, hit or nearly, has four seconds there. The next such line, or her ending, waits its turn, and until there is one the line stays.
+- Nothing else waits. The flight, the tale, the sounds, the verdict and the prizes keep their timing, and you can drop again once the pea lands.
+- A drop that's skipped or cut short shows her ending at once. Whatever clears her ending, such as a change of stack or lean, also clears the lines that are showing or waiting.
+- A line whose four seconds aren't up when the tab is hidden gets them afresh when it's shown.
 
 ## Where the brief is silent
 

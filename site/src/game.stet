@@ -1,5 +1,6 @@
 // What the player has set up, and the drop that's playing or was played last.
 import router
+import tab
 
 import ./frames
 import ./lookout
@@ -48,6 +49,28 @@ pub live told: List<Line> = if @tale is some(tale) {
 }
 
 pub live ringed = Target.all.filter(target => @told.any(line => line.tells(:ringed(target))))
+
+// Her lines for rings take turns at the foot of the picture, which may go on after the landing.
+const turn_length = 4s
+live ring_lines = @told.filter(line => line.is_hit() or line.is_near_miss())
+var turns_over: Size = 0
+live line_in_turn = if @scene == :poised { none } else { @ring_lines.get(@turns_over) }
+
+// The last one to have had its turn stays until there's something to take its place.
+pub live line_at_foot: Line? = if @line_in_turn is none and @scene is :flying(_) {
+  @ring_lines.last()
+} else {
+  @line_in_turn
+}
+
+// Nobody can read a hidden tab, so there a line waits to begin its turn again.
+task time_turn {
+  run while @line_in_turn is not none and tab.visible
+  restart on @turns_over
+
+  await sleep(turn_length)
+  @turns_over += 1
+}
 
 // The address names the stack, the lean and the dare, so that a reload doesn't lose them.
 fn write_address() { router.replace(link.query(@stack, @lean, @dare)) }
@@ -122,6 +145,7 @@ pub fn let_go() {
   @judged = if @dare is some(dare) { Verdict.of(dare, latest_tale().played) } else { none }
   prizes.count(latest_tale(), @dare)
   @scene = :falling(drop.drop_height)
+  @turns_over = 0
   lookout.glide_to(camera.close_up)
   if frames.prefers_stillness() { finish() }
 }
@@ -137,7 +161,7 @@ task play {
   loop {
     seconds += await clock.next()
     next = pacing.scene_at(played, seconds)
-    if next == :landed { return finish() }
+    if next == :landed { return land() }
     show(played, next)
   }
 }
@@ -153,9 +177,14 @@ fn show(played: Drop, next: Scene) {
   }
 }
 
-// Ends a drop that's under way, just as if it had been watched.
+// Ends a drop that's under way, just as if it had been watched until her ending.
 pub fn finish() {
   if not @scene.is_under_way() { return }
+  land()
+  @turns_over = @ring_lines.size
+}
+
+fn land() {
   report = latest_tale()
   @scene = :landed
   prizes.award(report)

@@ -80,11 +80,10 @@ view CornerButton() {
 
 // Repeats the high points of the tale where the player is looking. The rest go by too fast.
 view Subtitle() {
-  if game.scene == :landed and game.tale is some(tale) {
-    <p class="subtitle" aria-hidden="true">{tale.ending}</p>
-  } else if game.scene is :flying(_) {
-    line = game.told.last_where(line => line.is_hit() or line.is_near_miss()) else return
+  if game.line_at_foot is some(line) {
     <p class="subtitle" class.near-miss={line.is_near_miss()} aria-hidden="true">{line.text}</p>
+  } else if game.scene == :landed and game.tale is some(tale) {
+    <p class="subtitle" aria-hidden="true">{tale.ending}</p>
   }
 }
 

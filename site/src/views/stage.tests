@@ -95,6 +95,7 @@ test "a ring turns blue as the pea goes through it, and stays so" {
   expect tab.has_text(css(".subtitle"), "It poked a hole in the clouds")
   wait(3s)
   expect tab.texts(css(".won text")) == ["Clouds, 5,280 ft"]
+  wait(1s)
   expect tab.has_text(css(".subtitle"), "It got 5,536 feet up")
 }
 
@@ -152,7 +153,7 @@ test "a near miss is at the foot of the picture from when it's told until her en
   expect becomes_true(10s, () => altimeter(tab) == ["86 ft"])
   expect tab.count(css(".near-miss, .subtitle")) == 0
   expect becomes_true(2s, () => tab.count(css(".tale .near-miss")) == 1)
-  while tab.is_visible("Skip ahead") {
+  for _ in 0..40 {
     expect tab.texts(css(".subtitle.near-miss")) == [line] and tab.count(css(".won, .burst")) == 0
     wait(100ms)
   }
@@ -224,6 +225,19 @@ test "a second ring's line waits its turn, and her ending waits for that" {
 
   wait(300ms)
   expect tab.has_text(css(".subtitle:not(.near-miss)"), "It got 5,580 feet up")
+}
+
+test "a line doesn't use up its turn in a hidden tab" {
+  set_time_limit(2m)
+  tab = drop_watched(cats_drop)
+  wait_for_landing(tab)
+  tab.hide()
+  wait(10s)
+  tab.show()
+  wait(3900ms)
+  expect foot(tab) == cats_line
+  wait(200ms)
+  expect foot(tab) == cats_ending
 }
 
 test "changing the lean clears a line that's outstaying its drop, and the next drop doesn't get it" {
