@@ -1,4 +1,4 @@
-import test_tabs { BrowserTab, css, role }
+import test_tabs { BrowserTab, css, open_blank_tab, role }
 
 import ./rules/flight { Point }
 
@@ -55,4 +55,14 @@ pub fn altimeter(tab: BrowserTab) -> List<Text> { tab.texts(css(".altimeter b"))
 pub fn build_the_best(tab: BrowserTab) {
   pick(tab, ["Basketball", "Baseball"])
   pick(tab, ["Rubber-band ball", "Bowling ball", "Croquet ball", "Jacks ball", "Marble"])
+}
+
+// A touch screen, with the stack that reaches the clouds at 3.5° east.
+pub fn open_phone(width: Int, height: Int) -> BrowserTab {
+  tab = open_blank_tab()
+  tab.add_touch_screen()
+  tab.resize(width, height)
+  tab.visit("/?stack=rubber_bands-bowling-croquet-jacks-marble&lean=7")
+  tab.set_frame_rate(10)
+  tab
 }

@@ -1,17 +1,8 @@
-import test_tabs { BrowserTab, css, open_blank_tab, wait }
+import test_tabs { BrowserTab, css, wait }
 
-import ../helpers { press_drop }
+import ../helpers { open_phone, press_drop }
 
 with test_tabs
-
-fn open_phone() -> BrowserTab {
-  tab = open_blank_tab()
-  tab.add_touch_screen()
-  tab.resize(390, 800)
-  tab.visit("/?stack=rubber_bands-bowling-croquet-jacks-marble&lean=7")
-  tab.set_frame_rate(10)
-  tab
-}
 
 // The lean in words, on the slider and in the address.
 fn lean(tab: BrowserTab) -> (Text, Text, Text) {
@@ -22,7 +13,7 @@ fn lean(tab: BrowserTab) -> (Text, Text, Text) {
 test "a swipe up from the lean's slider only scrolls, but a tap or a sideways drag sets the lean" {
   set_time_limit(2m)
   is_in_mid_air = each(false, true)
-  tab = open_phone()
+  tab = open_phone(390, 800)
   if is_in_mid_air {
     press_drop(tab)
     wait(3s)
