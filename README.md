@@ -79,7 +79,7 @@ Three gaps are shared by the rules below:
 - Proved: a try becomes the best exactly when it's the dare's first try, its first win, or a smaller miss than a best that's a miss. It changes no other dare's.
 - Only tested: that the page saves each try as it's let go and shows it once it's over, that another tab doesn't undo it, and that the list's button builds it.
 
-It's also only tested that every ring can be won, that the address keeps the stack and the dare, and that no button loses the keyboard's place. No test listens to the sound.
+It's also only tested that every ring can be won, that the address keeps the stack and the dare, that no button loses the keyboard's place, and that a touch that scrolls does nothing else. No test listens to the sound, and touch is only emulated.
 
 ## The dares
 
@@ -133,6 +133,7 @@ A dare has terms, which don't count the pea, and a goal. All are open from the s
 - A verdict stays while the next stack is built. It goes when that's dropped, or at a yes to "Start over", which leaves you your dare. Picking the dare that you have takes it afresh, and shows its goal again. A dared drop gets no tip even once its verdict is cleared.
 - Pressing a best try's button in mid-air ends the drop first, and so builds that drop if it has become the best, as the record's button does.
 - The tip says "Now lean it" only if the stack was dropped upright, and hasn't been leaned since.
+- A touch that scrolls does nothing else. So a finger sets a slider, the lean's or the replay's, only once it lifts or has gone 16 pixels sideways.
 - If "Skip ahead" has the focus when a drop ends, "Back to the stack" gets it, and pressing that gives it to "Let ’er drop!". A ball's "Put back" button leaves it on the stack's panel, and "Put it down" gives it to "Dares". A focus that's anywhere else stays there, and none of this scrolls the page.
 
 ## Stet's parts
@@ -140,4 +141,5 @@ A dare has terms, which don't count the pea, and a goal. All are open from the s
 The page uses the starter's look, extra/sortable, icons, and the dialog, toasts and tooltips widgets. It leaves these:
 - **extra/data_table:** the targets and the dares are fixed lists of buttons, and the replay's speeds are a bar chart in the stack's order, so none is a table.
 - **tabs:** the replay needs more room than the picture has, so it's a dialog. So is the list of dares, which on a phone would otherwise be far below the picture.
+- **range_slider:** it has two thumbs, and each of these sliders has one.
 - **shortcuts:** there are none. Every control is a button or a slider that the keyboard already works.

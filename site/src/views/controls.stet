@@ -3,6 +3,7 @@ import icons { Icon }
 
 import ../game
 import ../rules/drop { lean_text, most_lean }
+import ./slider { Slider }
 import ./slow_replay { SlowReplay }
 import ./stage
 
@@ -22,14 +23,13 @@ pub view Controls() {
   <div class="panel controls">
     <label>
       <span>"Lean: " <b>{lean_text(game.lean)}</b></span>
-      <input
-        type="range"
+      <Slider
         aria-label="Lean"
         aria-valuetext={lean_text(game.lean)}
         min={-most_lean}
         max={most_lean}
-        value={game.lean}
-        on.input={game.set_lean(value)}
+        position={game.lean}
+        on.slide={game.set_lean(value)}
       />
     </label>
     // This is never quite disabled, so that it keeps the keyboard's focus for the next drop.

@@ -35,3 +35,46 @@ test "a swipe up from the lean's slider only scrolls, but a tap or a sideways dr
   tab.finger_up()
   expect lean(tab) == ("12.0° east", "24", "24")
 }
+
+// The thumb is 7 steps right of the middle, and a step is about 7 pixels.
+test "a finger can nudge the lean by one step, and a drag that wanders upward is still a drag" {
+  tab = open_phone(390, 800)
+  slider = tab.bounding_box("Lean")
+  (thumb, middle) = (slider.width / 2.0 + 48.0, slider.height / 2.0)
+  tab.finger_down("Lean", thumb + 7.0, middle)
+  tab.finger_move("Lean", thumb + 8.0, middle)
+  tab.finger_up()
+  expect lean(tab) == ("4.0° east", "8", "8")
+  tab.finger_down("Lean", thumb, middle)
+  tab.finger_move("Lean", thumb - 30.0, middle)
+  tab.finger_move("Lean", slider.width / 2.0, middle - 200.0)
+  tab.finger_up()
+  expect lean(tab) == ("upright", "0", "0") and tab.bounding_box("Lean").y == slider.y
+}
+
+test "after a touch that scrolled or was interrupted, the keyboard and the mouse set the lean" {
+  tab = open_phone(390, 800)
+  slider = tab.bounding_box("Lean")
+  tab.finger_down("Lean", 20.0, 10.0)
+  if each(true, false) {
+    tab.finger_move("Lean", 20.0, -100.0)
+    tab.finger_up()
+  } else {
+    tab.cancel_touch()
+  }
+
+  tab.press_in("Lean", "right")
+  expect lean(tab) == ("4.0° east", "8", "8")
+  tab.point_at("Lean", slider.width / 2.0, 10.0)
+  tab.pointer_down()
+  expect lean(tab) == ("upright", "0", "0")
+}
+
+test "a second finger that lands on the slider during a scroll leaves the lean alone" {
+  tab = open_phone(390, 800)
+  tab.finger_down(css(".controls b"), 5.0, 5.0)
+  tab.finger_move(css(".controls b"), 5.0, -100.0)
+  tab.finger_down("Lean", 20.0, 10.0, finger: 2)
+  for finger in [2, 1] { tab.finger_up(finger: finger) }
+  expect lean(tab) == ("3.5° east", "7", "7")
+}

@@ -7,6 +7,7 @@ import ../rules/drop { Drop }
 import ../rules/replay { step }
 import ../sound
 import ./replay_figures { CloseUp, EnergyBar, SpeedBars }
+import ./slider { Slider }
 
 pub view SlowReplay(played: Drop, on.close) {
   var position: Size = 0
@@ -82,13 +83,12 @@ pub view SlowReplay(played: Drop, on.close) {
       >
         <Icon name={icons.skip_forward}/>
       </button>
-      <input
-        type="range"
+      <Slider
         aria-label="Moment"
         min="0"
         max={@length}
-        value={@position}
-        on.input={seek(value)}
+        position={@position}
+        on.slide={seek(value)}
       />
     </div>
   </dialog.Dialog>
