@@ -123,6 +123,31 @@ fn drop_linked(tab: BrowserTab, stack: Str, lean: Int) {
   drop_and_skip(tab)
 }
 
+fn soaks(ball: Str) -> Text { "The {ball} soaks up the bounce. Try something livelier." }
+
+fn outweighs(upper: Str, lower: Str) -> Text {
+  "The {upper} outweighs the {lower} beneath it. Heavy goes at the bottom."
+}
+
+// Upright, as they are and sorted, these get 244 and 15 feet, 14 and 14, 434 and 409, 7 and 40, and
+// a dud and 104.
+test "the tip says that heavy goes at the bottom only if that would help, whatever the lean" {
+  set_time_limit(2m)
+  (stack, expected): (Str, Text) = each(
+    ("croquet-yarn-pumpkin-basketball-golf", soaks("ball of yarn")),
+    ("yarn-pumpkin-golf", soaks("ball of yarn")),
+    ("basketball-baseball-rubber_bands-croquet-golf", soaks("baseball")),
+    ("baseball-basketball", outweighs("basketball", "baseball")),
+    ("pumpkin-rubber_bands-bowling-croquet-cannonball", outweighs("cannonball", "croquet ball")),
+  )
+
+  tab = open_tab("/")
+  for lean in [0, 10] {
+    drop_linked(tab, stack, lean)
+    expect tab.texts(css(".tip")) == ["Almanac tip: {expected}"]
+  }
+}
+
 fn near_misses(tab: BrowserTab) -> List<Text> { tab.texts(css(".tale .near-miss")) }
 
 fn by_the_barn(figure: Str) -> Text {
