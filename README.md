@@ -79,6 +79,9 @@ Three gaps are shared by the rules below:
 - Proved: a try becomes the best exactly when it's the dare's first try, its first win, or a smaller miss than a best that's a miss. It changes no other dare's.
 - Only tested: that the page saves each try as it's let go and shows it once it's over, that another tab doesn't undo it, and that the list's button builds it.
 
+**Doing as "Heavy goes at the bottom" says sends an upright stack's pea higher** (advice.stet).
+- Only tested, but for all 108,385 stacks: that, and that the tip is given just when the rule under "Tips" says.
+
 It's also only tested that every ring can be won, that the address keeps the stack and the dare, that no button loses the keyboard's place, and that a touch that scrolls does nothing else. No test listens to the sound, and touch is only emulated.
 
 ## The dares
@@ -117,6 +120,13 @@ A dare has terms, which don't count the pea, and a goal. All are open from the s
 - A drop that's skipped or cut short shows her ending at once. Whatever clears her ending, such as a change of stack or lean, also clears the lines that are showing or waiting.
 - A line whose four seconds aren't up when the tab is hidden gets them afresh when it's shown.
 
+## Tips
+
+- "Heavy goes at the bottom" means the whole stack, from heavy to light. It's given only if the same balls in that order would get more whole feet than yours. Both stacks are compared upright, whatever the lean, and a dud counts as 0 feet.
+- Any other stack that's out of order is told that its dullest ball "soaks up the bounce".
+- The other tips are rules of thumb, and following one may not help.
+- The tip says "Now lean it" only if the stack was dropped upright, and stands upright now.
+
 ## Where the brief is silent
 
 - The pea is always on top, and isn't one of the five.
@@ -132,7 +142,6 @@ A dare has terms, which don't count the pea, and a goal. All are open from the s
 - A ring's miss is measured along the pea's flight, so the stack's fall doesn't count.
 - A verdict stays while the next stack is built. It goes when that's dropped, or at a yes to "Start over", which leaves you your dare. Picking the dare that you have takes it afresh, and shows its goal again. A dared drop gets no tip even once its verdict is cleared.
 - Pressing a best try's button in mid-air ends the drop first, and so builds that drop if it has become the best, as the record's button does.
-- The tip says "Now lean it" only if the stack was dropped upright, and hasn't been leaned since.
 - A touch that scrolls does nothing else. So a finger sets a slider, the lean's or the replay's, only once it lifts or has gone 16 pixels sideways.
 - If "Skip ahead" has the focus when a drop ends, "Back to the stack" gets it, and pressing that gives it to "Let ’er drop!". A ball's "Put back" button leaves it on the stack's panel, and "Put it down" gives it to "Dares". A focus that's anywhere else stays there, and none of this scrolls the page.
 
