@@ -114,14 +114,52 @@ test "a drop that's over as soon as it's let go is the one that counts" {
   expect score(tab) == "Record: 5,536 ft, 10 cleared · 1 ribbon"
 }
 
+fn store_record(tab: BrowserTab, feet: Int, ribbons: [Target]) {
+  names = ribbons.map(target => "\"{target.name}\"").join(",")
+  tab.store(:local, "record", "\{\"feet\": {feet}, \"ribbons\": [{names}]}")
+}
+
+const all_but_clouds: List<Target> = Target.all.filter(target => target != :clouds)
+const clouds_ribbon = "A blue ribbon for the clouds!"
+const every_ribbon = "That's every ribbon in the county. Nobody will ever believe you."
+const new_record = "A new record!"
+
 test "the last ribbon is celebrated" {
   tab = open_tab("/")
-  others = Target.all.filter(target => target != :clouds).map(target => "\"{target.name}\"")
-  tab.store(:local, "record", "\{\"feet\": 3000, \"ribbons\": [{others.join(",")}]}")
+  store_record(tab, 3000, all_but_clouds)
   build_the_best(tab)
   tab.type("Lean", "10")
   drop_and_skip(tab)
-  expect tab.is_visible("That's every ribbon in the county. Nobody will ever believe you.")
+  expect tab.is_visible(every_ribbon)
+}
+
+const tall_stack = "/?stack=rubber_bands-bowling-croquet-jacks-marble"
+
+// The messages come last, the newest first.
+fn praise(tab: BrowserTab) -> List<Text> {
+  tab.texts(css(".altimeter small, .fanfare, .toast")).map(text => text.replace(" ×", ""))
+}
+
+test "a drop that's ended by starting over gets no praise" {
+  tab = open_tab("{tall_stack}&lean=7")
+  store_record(tab, 3000, each(all_but_clouds, []))
+  press_drop(tab)
+  pick(tab, ["How to play", "Start over", "Forget them"])
+  expect praise(tab) == [] and score(tab) == "0 cleared · 0 ribbons"
+  tab.reload()
+  expect score(tab) == "0 cleared · 0 ribbons"
+}
+
+test "a drop is praised as usual if starting over is canceled" {
+  set_time_limit(2m)
+  tab = open_tab("{tall_stack}&lean=7")
+  tab.set_frame_rate(10)
+  store_record(tab, 3000, all_but_clouds)
+  press_drop(tab)
+  pick(tab, ["How to play", "Start over", "Cancel", "Got it"])
+  expect praise(tab) == []
+  wait(13s)
+  expect praise(tab) == [new_record, every_ribbon, clouds_ribbon]
 }
 
 const thud = "Thud. That pea never rose an inch, and I won't say it did."
