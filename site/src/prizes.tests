@@ -135,9 +135,13 @@ test "the last ribbon is celebrated" {
 
 const tall_stack = "/?stack=rubber_bands-bowling-croquet-jacks-marble"
 
-// The messages come last, the newest first.
+// The newest is first.
+fn toasted(tab: BrowserTab) -> List<Text> {
+  tab.texts(css(".toast")).map(text => text.replace(" ×", ""))
+}
+
 fn praise(tab: BrowserTab) -> List<Text> {
-  tab.texts(css(".altimeter small, .fanfare, .toast")).map(text => text.replace(" ×", ""))
+  tab.texts(css(".altimeter small, .fanfare")) + toasted(tab)
 }
 
 test "a drop that's ended by starting over gets no praise" {
@@ -160,6 +164,37 @@ test "a drop is praised as usual if starting over is canceled" {
   expect praise(tab) == []
   wait(13s)
   expect praise(tab) == [new_record, every_ribbon, clouds_ribbon]
+}
+
+// What the page says that the player holds, in the words of the messages that would announce it.
+fn held(tab: BrowserTab) -> List<Text> {
+  ribbons = tab.texts(css(".ladder button:has(.ribbon) b"))
+  messages = ribbons.map(name => "A blue ribbon for the {name.lower_ascii()}!")
+  if ribbons.size == 10 { [every_ribbon] + messages } else { messages }
+}
+
+// The drop wins the clouds' ribbon, so it's owed a message for whatever the player has gained.
+test "however a drop is ended, the messages are for just what the player has gained by then" {
+  set_time_limit(2m)
+  presses: List<Text> = each(
+    ["Skip ahead"],
+    ["Marble"],
+    ["Put back the marble"],
+    ["Slow replay"],
+    ["Record: 100 ft"],
+    ["Kite 450 ft"],
+    ["Put it down"],
+    ["Dares", "Big gun"],
+    ["How to play", "Start over", "Forget them"],
+  )
+
+  tab = open_tab("{tall_stack}&lean=7&dare=lone_hand")
+  store_record(tab, 100, each([], all_but_clouds))
+  had = held(tab)
+  press_drop(tab)
+  for name in presses { tab.click(role(:button, name)) }
+  expect not tab.is_visible("Skip ahead")
+  expect toasted(tab) == held(tab).filter(message => not had.has(message))
 }
 
 const thud = "Thud. That pea never rose an inch, and I won't say it did."
