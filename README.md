@@ -138,6 +138,7 @@ A dare has terms, which don't count the pea, and a goal. All are open from the s
 - The pea passes a place on the ground when it gets as far. It wins a ring when its center is inside, however briefly. Each landmark is told once, and not again on the way down. A near miss is of the ring, so it may name a target that she has already told of.
 - A drop is a dud if the pea rises less than an inch above where it left the stack. It ends with a "Thud", has no height, and changes nothing that's saved, but it has its trail, its tip and its slow replay. Every other drop's height is measured from the ground.
 - A drop that isn't a dud counts as soon as it's let go, even if it's skipped or the page is closed, but what it won isn't shown until it's over. With reduced motion, every drop is skipped.
+- A drop that's ended by starting over gets no praise at all.
 - A record that's already saved is kept as it is, even if its stack would now give another height or be a dud.
 - A ring's miss is measured along the pea's flight, so the stack's fall doesn't count.
 - A verdict stays while the next stack is built. It goes when that's dropped, or at a yes to "Start over", which leaves you your dare. Picking the dare that you have takes it afresh, and shows its goal again. A dared drop gets no tip even once its verdict is cleared.

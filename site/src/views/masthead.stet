@@ -55,9 +55,10 @@ action start_over() {
 
   question = "Forget your record, your ribbons and your best tries at the dares?"
   if await dialog.confirm(question, accept: "Forget them", is_destructive: true) {
+    // A drop is praised for what's held as it ends, so one in mid-air is ended only after this.
+    prizes.forget()
     game.clear_verdict()
     game.look_at_stack()
-    prizes.forget()
   }
 }
 
