@@ -197,6 +197,33 @@ test "however a drop is ended, the messages are for just what the player has gai
   expect toasted(tab) == held(tab).filter(message => not had.has(message))
 }
 
+test "a drop that hits no ring isn't praised for the last ribbon that another tab wins" {
+  set_time_limit(2m)
+  (first, second) = (open_tab("{tall_stack}&lean=5"), open_tab("{tall_stack}&lean=7"))
+  for tab in [first, second] { tab.set_frame_rate(10) }
+  store_record(first, 3000, all_but_clouds)
+  press_drop(first)
+  drop_and_skip(second)
+  expect toasted(second) == [every_ribbon, clouds_ribbon]
+  wait(13s)
+  expect not first.is_visible("Skip ahead") and toasted(first) == []
+  expect first.texts(css(".score")) == ["10 cleared · 10 ribbons"]
+}
+
+test "a record and a dare aren't praised once another tab has started over" {
+  is_midway = each(false, true)
+  (first, second) = (open_tab("{twos_company_win}&dare=twos_company"), open_tab("/"))
+  press_drop(first)
+  if not is_midway {
+    first.click("Skip ahead")
+    expect praise(first) == [new_record, "Dare won!"]
+  }
+
+  pick(second, ["How to play", "Start over", "Forget them"])
+  if is_midway { first.click("Skip ahead") }
+  expect praise(first) == [] and score(first) == "0 cleared · 0 ribbons"
+}
+
 const thud = "Thud. That pea never rose an inch, and I won't say it did."
 
 // Its pea starts over 9 feet up. It slides off at 8° west, and rises 0.03 of an inch when upright.
