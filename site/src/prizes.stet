@@ -3,8 +3,7 @@ import storage
 import widgets/toasts
 
 import ./rules/dares { Dare }
-import ./rules/flight { whole_feet }
-import ./rules/landmarks { Target }
+import ./rules/praise { Praise }
 import ./rules/record { Record }
 import ./rules/tale { Tale }
 import ./rules/tries { Tries, Try }
@@ -55,15 +54,13 @@ pub fn award(tale: Tale) {
   }
 
   before = @before_drop.take() else panic("a drop is counted before it's awarded")
-  feet = whole_feet(tale.pea.peak().y)
-  @is_new_record = feet > before.feet and feet == @record.feet
-  for target in @record.ribbons {
-    if tale.tells(:ringed(target)) and not before.ribbons.has(target) {
-      toasts.show("A blue ribbon for the {target.label.lower_ascii()}!", kind: :success)
-    }
+  earned = Praise.of(tale, before, @record)
+  @is_new_record = earned.is_record
+  for target in earned.ribbons {
+    toasts.show("A blue ribbon for the {target.label.lower_ascii()}!", kind: :success)
   }
 
-  if before.ribbon_count() < Target.all.size and @record.ribbon_count() == Target.all.size {
+  if earned.completes_set {
     toasts.show(
       "That's every ribbon in the county. Nobody will ever believe you.",
       kind: :success,

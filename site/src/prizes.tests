@@ -4,6 +4,7 @@ import ./helpers {
   altimeter, build_the_best, dare_had, drop_and_skip, listed, pick, press_drop, stacked, take_dare,
   verdict,
 }
+import ./rules/landmarks { Target }
 
 with test_tabs
 
@@ -222,6 +223,40 @@ test "a record and a dare aren't praised once another tab has started over" {
   pick(second, ["How to play", "Start over", "Forget them"])
   if is_midway { first.click("Skip ahead") }
   expect praise(first) == [] and score(first) == "0 cleared · 0 ribbons"
+}
+
+type OtherTab = wins_every_ribbon | beats_the_record | starts_over
+
+// One drop gets 46 feet, and wins the barn's ribbon and its dare. The other gets 47, and just
+// misses.
+test "whatever another tab does, and whenever, the praise is for just what was won and is held" {
+  set_time_limit(2m)
+  (lean, feet, is_hit) = each((17, 46, true), (14, 47, false))
+  had: List<Target> = each(Target.all.filter(target => target != :barn), [:barn])
+  (other, is_midway) = (each(OtherTab.all), each(true, false))
+  tab = open_tab("/?stack=rubber_bands&lean={lean}&dare=lone_hand")
+  store_record(tab, 20, had)
+  press_drop(tab)
+  if not is_midway {
+    tab.click("Skip ahead")
+    for _ in toasted(tab) { tab.click(css(".toast:first-of-type button")) }
+  }
+
+  match other {
+    :wins_every_ribbon => store_record(tab, feet, Target.all)
+    :beats_the_record => store_record(tab, 100, [:barn])
+    :starts_over => for key in ["record", "tries"] { tab.store(:local, key, "\{}") }
+  }
+
+  if is_midway { tab.click("Skip ahead") }
+  var owed = List<Text>()
+  if tab.is_visible("Record: {feet} ft") { owed.push(new_record) }
+  if is_hit and tab.texts(css("#dares small")) == ["1/8"] { owed.push("Dare won!") }
+  if is_midway and is_hit and not had.has(:barn) {
+    owed += held(tab).filter(message => message == every_ribbon or message.contains("barn"))
+  }
+
+  expect praise(tab) == owed
 }
 
 const thud = "Thud. That pea never rose an inch, and I won't say it did."
