@@ -63,8 +63,13 @@ Three gaps are shared by the rules below:
 - Proved: counting a drop makes the record the greater of what it was and the pea's peak in whole feet. The record keeps the stack and the lean that first got there.
 - Proved: counting a drop never takes a ribbon away, and gives one for just the rings that she says were hit.
 - Proved: what's saved is changed only by counting a drop, keeping the sound's setting, or starting over. Starting over needs a yes to "Forget your record, your ribbons and your best tries at the dares?". Stet's proofs about a page's controls are experimental.
-- Only tested: that the few lines which save a drop or the sound's setting (`prizes.count` and `sound.save_muting`) never lower the record, take a ribbon or worsen a best try. Also that the page saves each drop as it's let go, and praises it only for what it won, whatever another tab does.
+- Only tested: that the few lines which save a drop or the sound's setting (`prizes.count` and `sound.save_muting`) never lower the record, take a ribbon or worsen a best try. Also that the page saves each drop as it's let go.
 - A saved record that's edited by hand is believed. If two tabs save within a few milliseconds, one drop can be lost from the record or the best tries.
+
+**A drop is praised only for what it won and you still hold** (praise.stet, prizes.stet, game.stet).
+- Proved, from the record as it was before the drop and as it is when the drop ends: a ribbon is announced exactly when she says that its ring was hit, you lacked it, and you hold it. "That's every ribbon in the county" comes exactly when the drop won a ribbon that you lacked, and you hold all ten. "A new record!" comes exactly when the drop beat your record, and its height is the record now.
+- Only tested: that the page goes by the right two records, however the drop is ended and whatever another tab does. Also that "A new record!" and "Dare won!" show only while you hold them.
+- A ribbon's message that's already showing runs its time, even if you start over meanwhile.
 
 **A dare is won only by a drop that kept its terms and met its goal** (dares.stet, verdict.stet).
 - Proved: for each of the eight dares, the verdict is the first of these that's true: "Against the terms", "A dud", "Dare won!", or a miss by a foot or more. A height's or a landing's miss is the whole feet to the target, or to the range's nearer end.
@@ -141,7 +146,7 @@ A dare has terms, which don't count the pea, and a goal. All are open from the s
 - A drop that's ended by starting over gets no praise at all.
 - A record that's already saved is kept as it is, even if its stack would now give another height or be a dud.
 - A ring's miss is measured along the pea's flight, so the stack's fall doesn't count.
-- A verdict stays while the next stack is built. It goes when that's dropped, or at a yes to "Start over", which leaves you your dare. Picking the dare that you have takes it afresh, and shows its goal again. A dared drop gets no tip even once its verdict is cleared.
+- A verdict stays while the next stack is built. It goes when that's dropped, or at a yes to "Start over", which leaves you your dare. A win also goes if another tab starts over. Picking the dare that you have takes it afresh, and shows its goal again. A dared drop gets no tip even once its verdict is cleared.
 - Pressing a best try's button in mid-air ends the drop first, and so builds that drop if it has become the best, as the record's button does.
 - A touch that scrolls does nothing else. So a finger sets a slider, the lean's or the replay's, only once it lifts or has gone 16 pixels sideways.
 - If "Skip ahead" has the focus when a drop ends, "Back to the stack" gets it, and pressing that gives it to "Let ’er drop!". A ball's "Put back" button leaves it on the stack's panel, and "Put it down" gives it to "Dares". A focus that's anywhere else stays there, and none of this scrolls the page.

@@ -27,7 +27,10 @@ pub var latest: Drop? = none
 // Whether the latest drop was let go on a dare, and how it did, unless that's been cleared since.
 pub var was_dared = false
 var judged: Verdict? = none
-pub live verdict = if @scene.is_under_way() { none } else { @judged }
+pub live verdict = if @scene.is_under_way() or @is_win_given_up { none } else { @judged }
+
+// Another tab can start over at any time.
+live is_win_given_up = @judged == :won and @dare is some(dare) and not prizes.has_won(dare)
 
 // The flight before the latest, whose trail is left up to aim by.
 pub var earlier: Flight? = none
@@ -188,6 +191,6 @@ fn land() {
   report = latest_tale()
   @scene = :landed
   prizes.award(report)
-  if @judged == :won { sound.fanfare() }
+  if @verdict == :won { sound.fanfare() }
   lookout.glide_to(camera.framing(report.pea.reach(report.pea.duration)))
 }

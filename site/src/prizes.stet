@@ -24,8 +24,11 @@ pub live dares_won = @best_tries.count(best => best.verdict == :won)
 
 pub fn best_try(dare: Dare) -> Try? { @best_tries.first_where(best => best.dare == dare) }
 
-// Whether the drop that was awarded last beat the record.
-pub var is_new_record = false
+pub fn has_won(dare: Dare) -> Bool { best_try(dare)?.verdict == some(:won) }
+
+// The record that was set by the drop that was awarded last. It's news only while it stands.
+var feet_won: Int? = none
+pub live is_new_record = @feet_won == some(@record.feet)
 
 // A drop is saved as soon as it's let go, since the page may be closed before the pea lands.
 pub fn count(tale: Tale, dare: Dare?) {
@@ -48,14 +51,11 @@ pub fn count(tale: Tale, dare: Dare?) {
 // Shows what the drop that was counted has won. Another tab may have changed the record since.
 pub fn award(tale: Tale) {
   @tries_before_drop = none
-  if tale.pea.is_dud() {
-    @is_new_record = false
-    return
-  }
-
+  @feet_won = none
+  if tale.pea.is_dud() { return }
   before = @before_drop.take() else panic("a drop is counted before it's awarded")
   earned = Praise.of(tale, before, @record)
-  @is_new_record = earned.is_record
+  if earned.is_record { @feet_won = @record.feet }
   for target in earned.ribbons {
     toasts.show("A blue ribbon for the {target.label.lower_ascii()}!", kind: :success)
   }
@@ -72,5 +72,4 @@ pub fn award(tale: Tale) {
 pub fn forget() {
   @saved.set(Record {})
   @saved_tries.set(Tries())
-  @is_new_record = false
 }

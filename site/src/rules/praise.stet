@@ -27,12 +27,11 @@ pub fn Praise.of(tale: Tale, before: Record, held: Record) -> Praise {
   }
 
   feet = whole_feet(tale.pea.peak().y)
+  ribbons = held.ribbons.filter(it => tale.tells(:ringed(it)) and not before.ribbons.has(it))
   Praise {
     is_record: feet > before.feet and feet == held.feet,
-    ribbons: held.ribbons.filter(target => {
-      tale.tells(:ringed(target)) and not before.ribbons.has(target)
-    }),
-    completes_set: before.ribbon_count() < Target.all.size and held.ribbon_count() == Target.all.size,
+    completes_set: not ribbons.is_empty() and Target.all.all(target => held.ribbons.has(target)),
+    ribbons,
   }
 }
 
