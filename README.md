@@ -123,7 +123,7 @@ A dare has terms, which don't count the pea, and a goal. All are open from the s
 - Each line for a ring, hit or nearly, has four seconds there. The next such line, or her ending, waits its turn, and until there is one the line stays.
 - Nothing else waits. The flight, the tale, the sounds, the verdict and the prizes keep their timing, and you can drop again once the pea lands.
 - A drop that's skipped or cut short shows her ending at once. Whatever clears her ending, such as a change of stack or lean, also clears the lines that are showing or waiting.
-- A line whose four seconds aren't up when the tab is hidden gets them afresh when it's shown.
+- The four seconds stand still while the tab is hidden, as the flight does.
 
 ## Tips
 

@@ -1,6 +1,5 @@
 // What the player has set up, and the drop that's playing or was played last.
 import router
-import tab
 
 import ./frames
 import ./lookout
@@ -54,7 +53,7 @@ pub live told: List<Line> = if @tale is some(tale) {
 pub live ringed = Target.all.filter(target => @told.any(line => line.tells(:ringed(target))))
 
 // Her lines for rings take turns at the foot of the picture, which may go on after the landing.
-const turn_length = 4s
+const turn_seconds = 4.0
 live ring_lines = @told.filter(line => line.is_hit() or line.is_near_miss())
 var turns_over: Size = 0
 live line_in_turn = if @scene == :poised { none } else { @ring_lines.get(@turns_over) }
@@ -66,12 +65,13 @@ pub live line_at_foot: Line? = if @line_in_turn is none and @scene is :flying(_)
   @line_in_turn
 }
 
-// Nobody can read a hidden tab, so there a line waits to begin its turn again.
+// This goes by frames, as the flight does, so that a turn isn't used up in a hidden tab.
 task time_turn {
-  run while @line_in_turn is not none and tab.visible
+  run while @line_in_turn is not none
   restart on @turns_over
 
-  await sleep(turn_length)
+  var clock = await frames.start(), seconds = 0.0
+  while seconds < turn_seconds { seconds += await clock.next() }
   @turns_over += 1
 }
 

@@ -158,6 +158,8 @@ test "a near miss is at the foot of the picture from when it's told until her en
     wait(100ms)
   }
 
+  // The four seconds are counted from the frame after the one that drew the line.
+  wait(60ms)
   expect tab.has_text(css(".subtitle:not(.near-miss)"), "It got 86 feet up")
   watched = tab.texts(css(".tale p"))
   drop_and_skip(tab)
@@ -230,13 +232,14 @@ test "a second ring's line waits its turn, and her ending waits for that" {
 test "a line doesn't use up its turn in a hidden tab" {
   set_time_limit(2m)
   tab = drop_watched(cats_drop)
-  wait_for_landing(tab)
+  expect becomes_true(10s, () => foot(tab) == cats_line)
+  wait(1s)
   tab.hide()
   wait(10s)
   tab.show()
-  wait(3900ms)
+  wait(2800ms)
   expect foot(tab) == cats_line
-  wait(200ms)
+  wait(300ms)
   expect foot(tab) == cats_ending
 }
 
