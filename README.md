@@ -49,7 +49,7 @@ Three gaps are shared by the rules below:
 - The exception is a near miss, which names a ring that the pea didn't hit. That it names the ring's target only if the pea had been that high is only tested.
 
 **The foot of the picture shows only what she has told of the latest drop, in her order** (game.stet).
-- Only tested: that, and each line's four seconds, for random drops with controls pressed along the way.
+- Only tested: which line is there at each tenth of a second, for random drops with controls pressed along the way.
 
 **A near miss is told truly, and wins nothing** (near_misses.stet, sightings.stet, tale.stet, record.stet, verdict.stet).
 - Proved: she never tells a near miss of a ring that the pea hit. A near miss wins neither that ring's ribbon nor its dare. If that dare's verdict has a figure, it's the same as hers.
@@ -67,8 +67,8 @@ Three gaps are shared by the rules below:
 - A saved record that's edited by hand is believed. If two tabs save within a few milliseconds, one drop can be lost from the record or the best tries.
 
 **A drop is praised only for what it won and you still hold** (praise.stet, prizes.stet, game.stet).
-- Proved, from the record as it was before the drop and as it is when the drop ends: a ribbon is announced exactly when she says that its ring was hit, you lacked it, and you hold it. "That's every ribbon in the county" comes exactly when the drop won a ribbon that you lacked, and you hold all ten. "A new record!" comes exactly when the drop beat your record, and its height is the record now.
-- Only tested: that the page goes by the right two records, however the drop is ended and whatever another tab does. Also that "A new record!" and "Dare won!" show only while you hold them.
+- Proved, from the record as it was before the drop and as it is when the drop ends: a ribbon's message is due exactly when she says that its ring was hit, you lacked it, and you hold it. "That's every ribbon in the county" is due exactly when the drop won a ribbon that you lacked, and you hold all ten. "A new record!" is due exactly when the drop beat your record, and its height is the record now.
+- Only tested: that the page goes by the right two records and shows what's due, however the drop is ended and whatever another tab does. Also that "A new record!" and "Dare won!" show only while you hold them.
 - A ribbon's message that's already showing runs its time, even if you start over meanwhile.
 
 **A dare is won only by a drop that kept its terms and met its goal** (dares.stet, verdict.stet).
@@ -85,7 +85,7 @@ Three gaps are shared by the rules below:
 - Only tested: that the page saves each try as it's let go and shows it once it's over, that another tab doesn't undo it, and that the list's button builds it.
 
 **Doing as "Heavy goes at the bottom" says sends an upright stack's pea higher** (advice.stet).
-- Only tested, but for all 108,385 stacks: that, and that the tip is given just when the rule under "Tips" says.
+- Only tested, but for all 108,385 stacks: that the sorted stack's pea goes higher, and that the tip is given just when the rule under "Tips" says.
 
 It's also only tested that every ring can be won, that the address keeps the stack and the dare, that no button loses the keyboard's place, and that a touch that scrolls does nothing else. No test listens to the sound, and touch is only emulated.
 
