@@ -147,7 +147,7 @@ fn state(tab: BrowserTab, is_slider: Bool) -> List<Text> {
 test "whichever control a touch begins on, if it scrolls then it does nothing else" {
   set_time_limit(5m)
   (opener, slider): (Str, Str) = each(("Slow replay", "Moment"), ("Back to the stack", "Lean"))
-  (wobble, slant) = each((0.0, 0.0), (0.0, 1.0), (9.0, 0.0))
+  (wobble, slant) = each((0.0, 0.0), (0.0, 0.95), (0.0, 1.0), (9.0, 0.0))
   tab = open_phone(390, short_screen)
   tab.set_reduced_motion(true)
   press_drop(tab)
@@ -159,7 +159,8 @@ test "whichever control a touch begins on, if it scrolls then it does nothing el
     if swipe(tab, 1.0, wobble, slant) or swipe(tab, -1.0, wobble, slant) { scrolled.push(name) }
   }
 
-  expect scrolled.has(slider)
+  // An exact diagonal is as much a drag as a scroll, and the browser may take it for either.
+  if slant < 1.0 { expect scrolled.has(slider) }
 }
 
 test "nothing that's clicked at random breaks the page" {
