@@ -16,10 +16,9 @@ pub fn Praise.of(tale: Tale, before: Record, held: Record) -> Praise {
     result.ribbons.has(target) == (is_won(tale, before, target) and held.ribbons.has(target))
   }
 
-  claim result.completes_set == (
-    (any target: Target { is_won(tale, before, target) })
-      and (every target: Target { held.ribbons.has(target) })
-  )
+  claim result.completes_set
+    == ((any target: Target { is_won(tale, before, target) })
+      and (every target: Target { held.ribbons.has(target) }))
 
   // Nothing is said of ribbons to a player who has none, or whose pea hit no ring.
   claim if held.ribbons.is_empty() or not tale.lines.any(line => line.is_hit()) {

@@ -14,7 +14,11 @@ pub view Slider(position: Int, on.slide: Int, ...input) {
 
   fn begin(event: PointerEvent) {
     @held_back = none
-    @touch = if event.touch or event.pen { :undecided(event.client_x, event.client_y) } else { none }
+    @touch = if event.touch or event.pen {
+      :undecided(event.client_x, event.client_y)
+    } else {
+      none
+    }
   }
 
   fn follow(event: PointerEvent) {
