@@ -1,6 +1,8 @@
 import test_tabs { BrowserTab, css, open_tab, role, wait }
 
-import ./helpers { drawn_at, drop_and_skip, measured, open_phone, pick, press_drop, stacked }
+import ./helpers {
+  drawn_at, drop_and_skip, measured, open_phone, pick, press_drop, stacked, tab_stops,
+}
 
 with test_tabs
 
@@ -68,24 +70,13 @@ test "the page fits a phone and a tablet" {
   expect not tab.overflows_horizontally(css("dialog"))
 }
 
-// The names of the buttons that Tab comes to, so that one that's added later is tried too.
-fn buttons(tab: BrowserTab) -> List<Text> {
-  var names = List<Text>()
-  tab.focus("Let ’er drop!")
-  loop {
-    tab.press("tab")
-    if tab.count(css("button:focus")) == 1 { names.push(tab.name_of(css(":focus"))) }
-    if tab.is_focused("Let ’er drop!") { return names }
-  }
-}
-
 test "whichever button is pressed, in mid-drop or after it, the keyboard still has a place" {
   set_time_limit(5m)
   is_over = each(false, true)
   tab = open_tab("/")
   tab.set_frame_rate(4)
   if is_over { drop_and_skip(tab) } else { press_drop(tab) }
-  names = buttons(tab)
+  names = tab_stops(tab, "button")
   expect names.size == tab.count(css("button"))
   var lost = List<Text>()
   for name in names {
@@ -98,18 +89,6 @@ test "whichever button is pressed, in mid-drop or after it, the keyboard still h
   }
 
   expect lost == []
-}
-
-// The name of each button and slider that Tab comes to.
-fn stops(tab: BrowserTab) -> List<Text> {
-  var names = List<Text>()
-  loop {
-    tab.press("tab")
-    if tab.count(css(":is(button, input):focus")) == 0 { continue }
-    name = tab.name_of(css(":focus"))
-    if names.has(name) { return names }
-    names.push(name)
-  }
 }
 
 // This is short enough for the replay to scroll too.
@@ -154,7 +133,7 @@ test "whichever control a touch begins on, if it scrolls then it does nothing el
   tab.click("Dismiss")
   tab.click(opener)
   var scrolled = List<Text>()
-  for name in stops(tab) {
+  for name in tab_stops(tab, "button, input") {
     tab.focus(name)
     if swipe(tab, 1.0, wobble, slant) or swipe(tab, -1.0, wobble, slant) { scrolled.push(name) }
   }

@@ -1,6 +1,6 @@
 import test_tabs { css, open_tab, wait }
 
-import ./helpers { altimeter, drawn_at, drop_and_skip, press_drop, measured, pick }
+import ./helpers { altimeter, drawn_at, drop_and_skip, measured, open_still, pick, press_drop }
 
 with test_tabs
 
@@ -56,8 +56,7 @@ test "changing the stack in mid-flight ends the drop, and hoists the new stack" 
 }
 
 test "someone who prefers less motion gets the result at once" {
-  tab = open_tab("/")
-  tab.set_reduced_motion(true)
+  tab = open_still()
   press_drop(tab)
   expect altimeter(tab) == ["40 ft"]
 }

@@ -1,8 +1,9 @@
 import test_tabs { BrowserTab, css, open_tab, role, wait }
 
 import ./helpers {
-  altimeter, build_the_best, dare_had, drop_and_skip, listed, pick, press_drop, stacked, take_dare,
-  verdict,
+  altimeter, build, dare_had, drop_and_skip, dud_stack, link_to, listed, open_still, open_watched,
+  pick, press_drop, ribbons, skip_ahead, stacked, start_over, starting_over, take_dare, tall_balls,
+  tall_stack, verdict,
 }
 import ./rules/landmarks { Target }
 
@@ -22,9 +23,8 @@ test "a drop counts once it's over, even if it's cut short" {
 
 test "a ring that's been flown through is still won if the page is reloaded before the pea lands" {
   set_time_limit(2m)
-  tab = open_tab("/")
-  tab.set_frame_rate(10)
-  build_the_best(tab)
+  tab = open_watched()
+  build(tab, tall_balls)
   tab.type("Lean", "10")
   press_drop(tab)
   wait(10500ms)
@@ -36,8 +36,7 @@ test "a ring that's been flown through is still won if the page is reloaded befo
 // A browser can end a page with no warning, so the drop has to be safe without the page's help.
 test "from the moment it's let go, a drop is there for the next visit, but isn't given away" {
   set_time_limit(2m)
-  tab = open_tab("/")
-  tab.set_frame_rate(10)
+  tab = open_watched()
   press_drop(tab)
   wait(each(0ms, 1s, 3s))
   expect score(tab) == "0 cleared · 0 ribbons"
@@ -46,7 +45,7 @@ test "from the moment it's let go, a drop is there for the next visit, but isn't
 
 test "a record and a ribbon outlast a worse drop and a reload, and the stack can be built again" {
   tab = open_tab("/")
-  build_the_best(tab)
+  build(tab, tall_balls)
   tab.type("Lean", "10")
   drop_and_skip(tab)
   expect tab.is_visible("A new record!") and tab.is_visible("A blue ribbon for the clouds!")
@@ -56,7 +55,7 @@ test "a record and a ribbon outlast a worse drop and a reload, and the stack can
   expect not tab.is_visible("A new record!")
   tab.reload()
   expect score(tab) == "Record: 5,536 ft, 10 cleared · 1 ribbon"
-  expect tab.texts(css(".ladder button:has(.ribbon) b")) == ["Clouds"]
+  expect ribbons(tab) == ["Clouds"]
   tab.click("Record: 5,536 ft")
   expect stacked(tab)
     == ["Pea", "Marble", "Jacks ball", "Croquet ball", "Bowling ball", "Rubber-band ball"]
@@ -65,12 +64,12 @@ test "a record and a ribbon outlast a worse drop and a reload, and the stack can
 
 test "drops that are in the air in two tabs at once both count" {
   (first, second) = (open_tab("/"), open_tab("/"))
-  build_the_best(first)
+  build(first, tall_balls)
   first.type("Lean", "10")
   press_drop(first)
   press_drop(second)
-  first.click("Skip ahead")
-  second.click("Skip ahead")
+  skip_ahead(first)
+  skip_ahead(second)
   expect score(first) == "Record: 5,536 ft, 10 cleared · 1 ribbon" and score(second) == score(first)
 }
 
@@ -95,28 +94,27 @@ test "whatever another tab saves, a drop is only praised for what it won and sti
     (true, `{}`, false, false),
   )
 
-  tab = open_tab("/?stack=rubber_bands-bowling-croquet-jacks-marble&lean=10")
+  tab = open_tab(link_to(tall_stack, 10))
   if not is_midway { tab.store(:local, "record", others, is_heard: false) }
   press_drop(tab)
   if is_midway { tab.store(:local, "record", others) }
-  tab.click("Skip ahead")
+  skip_ahead(tab)
   expect tab.is_visible("A new record!") == is_record
   expect tab.is_visible("A blue ribbon for the clouds!") == is_ribbon
   expect not tab.is_visible("A blue ribbon for the barn!")
 }
 
 test "a drop that's over as soon as it's let go is the one that counts" {
-  tab = open_tab("/")
-  tab.set_reduced_motion(true)
+  tab = open_still()
   press_drop(tab)
-  build_the_best(tab)
+  build(tab, tall_balls)
   tab.type("Lean", "10")
   press_drop(tab)
   expect score(tab) == "Record: 5,536 ft, 10 cleared · 1 ribbon"
 }
 
-fn store_record(tab: BrowserTab, feet: Int, ribbons: [Target]) {
-  names = ribbons.map(target => "\"{target.name}\"").join(",")
+fn store_record(tab: BrowserTab, feet: Int, ringed: [Target]) {
+  names = ringed.map(target => "\"{target.name}\"").join(",")
   tab.store(:local, "record", "\{\"feet\": {feet}, \"ribbons\": [{names}]}")
 }
 
@@ -128,13 +126,11 @@ const new_record = "A new record!"
 test "the last ribbon is celebrated" {
   tab = open_tab("/")
   store_record(tab, 3000, all_but_clouds)
-  build_the_best(tab)
+  build(tab, tall_balls)
   tab.type("Lean", "10")
   drop_and_skip(tab)
   expect tab.is_visible(every_ribbon)
 }
-
-const tall_stack = "/?stack=rubber_bands-bowling-croquet-jacks-marble"
 
 // The newest is first.
 fn toasted(tab: BrowserTab) -> List<Text> {
@@ -146,10 +142,10 @@ fn praise(tab: BrowserTab) -> List<Text> {
 }
 
 test "a drop that's ended by starting over gets no praise" {
-  tab = open_tab("{tall_stack}&lean=7")
+  tab = open_tab(link_to(tall_stack, 7))
   store_record(tab, 3000, each(all_but_clouds, []))
   press_drop(tab)
-  pick(tab, ["How to play", "Start over", "Forget them"])
+  start_over(tab)
   expect praise(tab) == [] and score(tab) == "0 cleared · 0 ribbons"
   tab.reload()
   expect score(tab) == "0 cleared · 0 ribbons"
@@ -157,11 +153,11 @@ test "a drop that's ended by starting over gets no praise" {
 
 test "a drop is praised as usual if starting over is canceled" {
   set_time_limit(2m)
-  tab = open_tab("{tall_stack}&lean=7")
+  tab = open_tab(link_to(tall_stack, 7))
   tab.set_frame_rate(10)
   store_record(tab, 3000, all_but_clouds)
   press_drop(tab)
-  pick(tab, ["How to play", "Start over", "Cancel", "Got it"])
+  start_over(tab, answer: "Cancel")
   expect praise(tab) == []
   wait(13s)
   expect praise(tab) == [new_record, every_ribbon, clouds_ribbon]
@@ -169,9 +165,8 @@ test "a drop is praised as usual if starting over is canceled" {
 
 // What the page says that the player holds, in the words of the messages that would announce it.
 fn held(tab: BrowserTab) -> List<Text> {
-  ribbons = tab.texts(css(".ladder button:has(.ribbon) b"))
-  messages = ribbons.map(name => "A blue ribbon for the {name.lower_ascii()}!")
-  if ribbons.size == 10 { [every_ribbon] + messages } else { messages }
+  messages = ribbons(tab).map(name => "A blue ribbon for the {name.lower_ascii()}!")
+  if messages.size == 10 { [every_ribbon] + messages } else { messages }
 }
 
 // The drop wins the clouds' ribbon, so it's owed a message for whatever the player has gained.
@@ -186,10 +181,10 @@ test "however a drop is ended, the messages are for just what the player has gai
     ["Kite 450 ft"],
     ["Put it down"],
     ["Dares", "Big gun"],
-    ["How to play", "Start over", "Forget them"],
+    starting_over(),
   )
 
-  tab = open_tab("{tall_stack}&lean=7&dare=lone_hand")
+  tab = open_tab(link_to(tall_stack, 7, dare: :lone_hand))
   store_record(tab, 100, each([], all_but_clouds))
   had = held(tab)
   press_drop(tab)
@@ -200,7 +195,7 @@ test "however a drop is ended, the messages are for just what the player has gai
 
 test "a drop that hits no ring isn't praised for the last ribbon that another tab wins" {
   set_time_limit(2m)
-  (first, second) = (open_tab("{tall_stack}&lean=5"), open_tab("{tall_stack}&lean=7"))
+  (first, second) = (open_tab(link_to(tall_stack, 5)), open_tab(link_to(tall_stack, 7)))
   for tab in [first, second] { tab.set_frame_rate(10) }
   store_record(first, 3000, all_but_clouds)
   press_drop(first)
@@ -216,12 +211,12 @@ test "a record and a dare aren't praised once another tab has started over" {
   (first, second) = (open_tab("{twos_company_win}&dare=twos_company"), open_tab("/"))
   press_drop(first)
   if not is_midway {
-    first.click("Skip ahead")
+    skip_ahead(first)
     expect praise(first) == [new_record, "Dare won!"]
   }
 
-  pick(second, ["How to play", "Start over", "Forget them"])
-  if is_midway { first.click("Skip ahead") }
+  start_over(second)
+  if is_midway { skip_ahead(first) }
   expect praise(first) == [] and score(first) == "0 cleared · 0 ribbons"
 }
 
@@ -238,7 +233,7 @@ test "whatever another tab does, and whenever, the praise is for just what was w
   store_record(tab, 20, had)
   press_drop(tab)
   if not is_midway {
-    tab.click("Skip ahead")
+    skip_ahead(tab)
     for _ in toasted(tab) { tab.click(css(".toast:first-of-type button")) }
   }
 
@@ -248,7 +243,7 @@ test "whatever another tab does, and whenever, the praise is for just what was w
     :starts_over => for key in ["record", "tries"] { tab.store(:local, key, "\{}") }
   }
 
-  if is_midway { tab.click("Skip ahead") }
+  if is_midway { skip_ahead(tab) }
   var owed = List<Text>()
   if tab.is_visible("Record: {feet} ft") { owed.push(new_record) }
   if is_hit and tab.texts(css("#dares small")) == ["1/8"] { owed.push("Dare won!") }
@@ -261,12 +256,9 @@ test "whatever another tab does, and whenever, the praise is for just what was w
 
 const thud = "Thud. That pea never rose an inch, and I won't say it did."
 
-// Its pea starts over 9 feet up. It slides off at 8° west, and rises 0.03 of an inch when upright.
-const dud_stack = "pumpkin-rubber_bands-bowling-croquet-cannonball"
-
 test "a dud has no height and sets no record, but keeps its trail, its tip and its replay" {
   set_time_limit(2m)
-  tab = open_tab("/?stack={dud_stack}&lean={each(-16, 0)}")
+  tab = open_tab(link_to(dud_stack, each(-16, 0)))
   tab.set_frame_rate(10)
   press_drop(tab)
   while tab.is_visible("Skip ahead") {
@@ -292,8 +284,7 @@ test "a pea that rises just over an inch sets a record, which a taller dud doesn
     == ["It got 6 feet up, and came down 3 feet to the east. Even I can't stretch that."]
   expect altimeter(tab) == ["6 ft"] and tab.is_visible("A new record!")
 
-  pick(tab, ["Rubber-band ball", "Bowling ball"])
-  pick(tab, ["Rubber-band ball", "Bowling ball", "Croquet ball", "Cannonball"])
+  build(tab, [:pumpkin, :rubber_bands, :bowling, :croquet, :cannonball])
   tab.type("Lean", "0")
   drop_and_skip(tab)
   expect not tab.is_visible("A new record!") and tab.texts(css(".ending")) == [thud]
@@ -334,10 +325,10 @@ test "a record that's already saved is kept, even though its stack is a dud" {
 
 test "no other control lowers the record or takes a ribbon away" {
   set_time_limit(2m)
-  tab = open_tab("/?stack=rubber_bands-bowling-croquet-jacks-marble&lean=10")
+  tab = open_tab(link_to(tall_stack, 10))
   drop_and_skip(tab)
   won = "Record: 5,536 ft, 10 cleared · 1 ribbon"
-  for control in [
+  controls: List<Text> = [
     "Slow replay",
     "Close",
     "How to play",
@@ -346,10 +337,9 @@ test "no other control lowers the record or takes a ribbon away" {
     "Copy a link to this stack",
     "Kite 450 ft , cleared",
     "Record: 5,536 ft",
-    "How to play",
-    "Start over",
-    "Cancel",
-  ] {
+  ]
+
+  for control in controls + starting_over(answer: "Cancel") {
     tab.click(role(:button, control))
     expect score(tab) == won
   }
@@ -361,9 +351,11 @@ test "no other control lowers the record or takes a ribbon away" {
 test "starting over asks first" {
   tab = open_tab("/")
   drop_and_skip(tab)
-  for button in ["How to play", "Start over", "Cancel"] { tab.click(button) }
+  pick(tab, ["How to play", "Start over"])
+  expect tab.is_visible("Forget your record, your ribbons and your best tries at the dares?")
+  tab.click("Cancel")
   expect score(tab) == "Record: 40 ft, 2 cleared · 0 ribbons"
-  for button in ["Start over", "Forget them", "Got it"] { tab.click(button) }
+  pick(tab, ["Start over", "Forget them", "Got it"])
   expect score(tab) == "0 cleared · 0 ribbons"
 }
 
@@ -421,12 +413,10 @@ test "an old record and two tabs' wins are all kept, until a yes to starting ove
   for tab in [first, second] { tab.reload() }
   expect listed(first) == both and listed(second) == both
 
-  for button in ["How to play", "Start over"] { first.click(button) }
-  expect first.is_visible("Forget your record, your ribbons and your best tries at the dares?")
-  for button in ["Cancel", "Got it"] { first.click(button) }
+  start_over(first, answer: "Cancel")
   expect listed(first) == both and score(first) == "Record: 5,536 ft, 10 cleared · 2 ribbons"
 
-  for button in ["How to play", "Start over", "Forget them", "Got it"] { first.click(button) }
+  start_over(first)
   for tab in [first, second] {
     expect listed(tab) == ["0 of 8 won"] and score(tab) == "0 cleared · 0 ribbons"
   }
@@ -441,7 +431,7 @@ test "tries that are in the air in three tabs at once leave the best at each dar
   ]
 
   for tab in tabs { press_drop(tab) }
-  for tab in tabs { tab.click("Skip ahead") }
+  for tab in tabs { skip_ahead(tab) }
   expect verdict(tabs[2]) == "13 ft too low"
   for tab in tabs {
     expect listed(tab) == ["2 of 8 won", "Lone hand: Dare won!", "Two's company: Dare won!"]
@@ -486,6 +476,6 @@ test "no other control loses a best try" {
 test "starting over in mid-air forgets that try too, and shows no verdict" {
   tab = open_tab("{lone_hand_win}&dare=lone_hand")
   press_drop(tab)
-  for button in ["How to play", "Start over", "Forget them", "Got it"] { tab.click(button) }
+  start_over(tab)
   expect listed(tab) == ["0 of 8 won"] and verdict(tab) == "" and dare_had(tab) == ["Lone hand"]
 }

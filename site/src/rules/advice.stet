@@ -42,14 +42,3 @@ fn first_pair_under(stack: Stack, times: Int) -> (Ball, Ball)? {
 
   none
 }
-
-expect tip(Stack()).starts_with("A pea can't")
-
-expect tip(Stack.of([:bowling, :yarn, :croquet]))
-  .starts_with("The croquet ball outweighs the ball of yarn")
-
-expect tip(Stack.of([:pumpkin, :cannonball])).starts_with("The prize pumpkin soaks")
-expect tip(Stack.of([:golf, :jacks])).contains("too close in weight")
-expect tip(Stack.of([:bowling, :golf])).starts_with("There's room")
-expect tip(Stack.of([:rubber_bands, :bowling, :croquet, :golf, :marble])).starts_with("The golf")
-expect tip(Stack.of([:rubber_bands, :bowling, :croquet, :jacks, :marble])).contains("fine a stack")

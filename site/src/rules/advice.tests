@@ -1,6 +1,18 @@
+import ../helpers { tall_balls }
 import ./balls { chest }
 import ./drop { Drop }
 import ./flight { Flight }
+
+expect tip(Stack()).starts_with("A pea can't")
+
+expect tip(Stack.of([:bowling, :yarn, :croquet]))
+  .starts_with("The croquet ball outweighs the ball of yarn")
+
+expect tip(Stack.of([:pumpkin, :cannonball])).starts_with("The prize pumpkin soaks")
+expect tip(Stack.of([:golf, :jacks])).contains("too close in weight")
+expect tip(Stack.of([:bowling, :golf])).starts_with("There's room")
+expect tip(Stack.of([:rubber_bands, :bowling, :croquet, :golf, :marble])).starts_with("The golf")
+expect tip(Stack.of(tall_balls)).contains("fine a stack")
 
 fn upright(balls: [Ball]) -> Flight { Drop(Stack.of(balls), 0).pea() }
 

@@ -1,3 +1,4 @@
+import ../helpers { tall_balls }
 import ./balls { Ball, chest }
 import ./drop { Drop, Lean, most_lean }
 import ./stack { Stack }
@@ -20,8 +21,8 @@ test missed {
   [:bowling], 16             => [(:barn, 4)]
   [:marble], 18              => []
   [:cannonball, :jacks], -24 => [(:windmill, 2)]
-  [:rubber_bands, :bowling, :croquet, :jacks, :marble], 5 => [(:mountain, 100), (:clouds, 63)]
-  [:rubber_bands, :bowling, :croquet, :jacks, :marble], 7 => [(:mountain, 15)]
+  tall_balls, 5              => [(:mountain, 100), (:clouds, 63)]
+  tall_balls, 7              => [(:mountain, 15)]
   [:rubber_bands, :cannonball, :croquet, :jacks, :marble], 22 => [(:mountain, 8)]
 }
 

@@ -1,3 +1,4 @@
+import ../helpers { tall_balls }
 import ./balls { Ball }
 import ./drop { Lean }
 import ./landmarks { Place, Target }
@@ -113,7 +114,7 @@ test "a near miss is told in its turn, and not before the pea is closest" {
 }
 
 test "she doesn't name a target before the pea is as high, even if it gets there soon after" {
-  tale = Tale.of(Drop(Stack.of([:rubber_bands, :bowling, :croquet, :jacks, :marble]), 17))
+  tale = Tale.of(Drop(Stack.of(tall_balls), 17))
   miss = tale.lines.find_where(line => line.is_near_miss()) else panic("there's no near miss")
   expect tale.lines[miss].text
     == "It missed the topmost ring by 192 feet, and we had no rain for a month."

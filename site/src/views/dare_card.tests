@@ -1,7 +1,7 @@
-import test_tabs { BrowserTab, css, open_tab, role, wait }
+import test_tabs { BrowserTab, css, open_tab, wait }
 
 import ../helpers {
-  altimeter, dare_had, drop_and_skip, pick, press_drop, stacked, take_dare, verdict,
+  altimeter, dare_had, drop_and_skip, open_still, pick, press_drop, stacked, take_dare, verdict,
 }
 
 with test_tabs
@@ -76,8 +76,7 @@ test "a verdict comes once the pea has landed, in place of the tip, and a win ge
 }
 
 test "a verdict stays while the next stack is built, until a dare is taken or put down" {
-  tab = open_tab("/")
-  tab.set_reduced_motion(true)
+  tab = open_still()
   take_dare(tab, "Lone hand")
   press_drop(tab)
   pick(tab, ["Baseball"])

@@ -1,21 +1,16 @@
-import test_tabs { BrowserTab, css, open_tab }
+import test_tabs { BrowserTab, css }
 
-import ../helpers { dare_had, listed, press_drop, stacked, take_dare, verdict }
+import ../helpers {
+  dare_had, drop_linked, dud_stack, listed, open_still, press_drop, ribbons, stacked, take_dare,
+  verdict,
+}
 import ../rules/dares { Dare }
 
 with test_tabs
 
-// With reduced motion, a drop is over as soon as it's let go.
-fn open_still() -> BrowserTab {
-  tab = open_tab("/")
-  tab.set_reduced_motion(true)
-  tab
-}
-
-// Drops this stack on this dare, by way of a link. The lean is in half degrees.
+// The verdict that a drop gets in a still tab, which comes in place of a tip.
 fn try_it(tab: BrowserTab, dare: Dare, stack: Str, lean: Int) -> Text {
-  tab.visit("/?stack={stack}&lean={lean}&dare={dare.name}")
-  press_drop(tab)
+  drop_linked(tab, stack, lean, dare: dare)
   expect tab.count(css(".tip")) == 0
   verdict(tab)
 }
@@ -26,7 +21,6 @@ fn rebuild(tab: BrowserTab, dare: Dare) {
 }
 
 fn tale(tab: BrowserTab) -> Text { tab.texts(css(".tale p")).join(" ") }
-fn ribbons(tab: BrowserTab) -> List<Text> { tab.texts(css(".ladder button:has(.ribbon) b")) }
 
 test "the best try at a height is the nearest miss, and then the first win" {
   set_time_limit(2m)
@@ -90,9 +84,9 @@ test "a landing that only ties the best try doesn't replace it, which drops agai
 test "neither a dud nor a drop against the terms is a try" {
   set_time_limit(2m)
   tab = open_still()
-  dud = "pumpkin-rubber_bands-bowling-croquet-cannonball"
-  expect try_it(tab, :pumpkin_pie, dud, 0) == "A dud"
-  expect try_it(tab, :twos_company, dud, 0) == "Against the terms" and tale(tab).contains("Thud")
+  expect try_it(tab, :pumpkin_pie, dud_stack, 0) == "A dud"
+  expect try_it(tab, :twos_company, dud_stack, 0) == "Against the terms"
+    and tale(tab).contains("Thud")
   expect try_it(tab, :pocketful, "croquet-ping_pong", 0) == "Against the terms"
   expect listed(tab) == ["0 of 8 won"] and tab.stored(:local, "tries") is none
   expect try_it(tab, :pocketful, "croquet", 0) == "Missed the ring by 123 ft"
@@ -110,8 +104,7 @@ test "a winning drop wins only once its dare is taken, and till then gets a tip"
   )
 
   tab = open_still()
-  tab.visit("/?stack={stack}&lean={lean}")
-  press_drop(tab)
+  drop_linked(tab, stack, lean)
   expect verdict(tab) == "" and tab.count(css(".tip")) == 1
   take_dare(tab, dare.label)
   expect listed(tab) == ["0 of 8 won"]

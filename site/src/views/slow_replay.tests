@@ -1,12 +1,11 @@
-import test_tabs { BrowserTab, css, open_tab, wait }
+import test_tabs { BrowserTab, css, wait }
 
-import ../helpers { drawn_at, drop_and_skip, pick, press_drop }
+import ../helpers { drawn_at, drop_and_skip, open_watched, pick, press_drop }
 
 with test_tabs
 
 fn open_replay() -> BrowserTab {
-  tab = open_tab("/")
-  tab.set_frame_rate(10)
+  tab = open_watched()
   expect tab.is_disabled("Slow replay")
   tab.type("Lean", "0")
   press_drop(tab)

@@ -2,11 +2,11 @@ import random
 import test_tabs { BrowserTab, becomes_true, css, open_tab, wait }
 
 import ../helpers {
-  altimeter, build_the_best, drawn_at, drop_and_skip, pick, press_drop, take_dare,
+  altimeter, build, drawn_at, drop_and_skip, drop_linked, open_still, open_watched, pick,
+  press_drop, start_over, take_dare, tall_balls, tall_stack,
 }
 import ../rules/balls { chest }
 import ../rules/drop { Drop }
-import ../rules/link
 import ../rules/stack { Stack }
 import ../rules/tale { Tale }
 
@@ -39,8 +39,7 @@ test "taking a dare brings its goal into the picture, marked where it's judged" 
     ("Big gun", :mountain, 1_150.0, 1_725.0),
   )
 
-  tab = open_tab("/")
-  tab.set_reduced_motion(true)
+  tab = open_still()
   take_dare(tab, name)
   ring = drawn_at(tab, ".ring[data-target={ruler.name}]")
   scale = number(tab, "[data-target={ruler.name}] .hoop", "r") / ruler.ring_radius
@@ -54,8 +53,7 @@ test "taking a dare brings its goal into the picture, marked where it's judged" 
 
 // She calls 92.7 feet 92, so 88 to 92 feet is a strip that's five feet wide.
 test "a landing's mark covers just the ground that wins" {
-  tab = open_tab("/")
-  tab.set_reduced_motion(true)
+  tab = open_still()
   take_dare(tab, "Needle in the haystack")
   scale = number(tab, "[data-target=windmill] .hoop", "r") / 7.0
   expect (number(tab, ".goal-mark rect", "width") / scale).is_near(5.0, 0.01)
@@ -83,9 +81,8 @@ test "on a phone, taking a dare brings the picture back onto the screen" {
 
 test "a ring turns blue as the pea goes through it, and stays so" {
   set_time_limit(2m)
-  tab = open_tab("/")
-  tab.set_frame_rate(10)
-  build_the_best(tab)
+  tab = open_watched()
+  build(tab, tall_balls)
   tab.type("Lean", "10")
   press_drop(tab)
   wait(7s)
@@ -110,8 +107,7 @@ test "the focus goes from Skip ahead to Back to the stack, and from there to the
 
 test "a pea that lands by itself moves the focus only if it's on Skip ahead" {
   set_time_limit(2m)
-  tab = open_tab("/")
-  tab.set_frame_rate(10)
+  tab = open_watched()
   tab.press_in("Let ’er drop!", "enter")
   tab.focus("Skip ahead")
   wait(7s)
@@ -168,9 +164,8 @@ test "a near miss is at the foot of the picture from when it's told until her en
 
 test "a near miss takes a hit's place at the foot of the picture, and doesn't look like it" {
   set_time_limit(2m)
-  tab = open_tab("/?stack=rubber_bands-bowling-croquet-jacks-marble&lean=7")
-  tab.set_frame_rate(10)
-  press_drop(tab)
+  tab = open_watched()
+  drop_linked(tab, tall_stack, 7)
   expect becomes_true(12s, () => tab.count(css(".subtitle")) == 1)
   expect tab.has_text(css(".subtitle:not(.near-miss)"), "It poked a hole in the clouds")
   expect becomes_true(5s, () => tab.count(css(".subtitle.near-miss")) == 1)
@@ -179,18 +174,12 @@ test "a near miss takes a hit's place at the foot of the picture, and doesn't lo
 
 fn foot(tab: BrowserTab) -> Text { tab.texts(css(".subtitle")).join("") }
 
-fn drop_watched(query: Str) -> BrowserTab {
-  tab = open_tab("/{query}")
-  tab.set_frame_rate(10)
-  press_drop(tab)
-  tab
-}
-
 fn wait_for_landing(tab: BrowserTab) {
   expect becomes_true(13s, () => not tab.is_visible("Skip ahead"))
 }
 
-const cats_drop = "?stack=basketball-baseball&lean=-8"
+fn drop_on_the_cat(tab: BrowserTab) { drop_linked(tab, "basketball-baseball", -8) }
+
 const cats_line = "It parted the fur of the cat on the porch, who has not spoken to me since."
 
 const cats_ending =
@@ -198,7 +187,8 @@ const cats_ending =
 
 test "a ring's line outstays the landing, which her tale and the ribbon don't wait for" {
   set_time_limit(2m)
-  tab = drop_watched(cats_drop)
+  tab = open_watched()
+  drop_on_the_cat(tab)
   expect becomes_true(10s, () => tab.count(css(".tale .ringer")) == 1)
   expect foot(tab) == cats_line
   wait(500ms)
@@ -215,7 +205,8 @@ test "a second ring's line waits its turn, and her ending waits for that" {
   set_time_limit(2m)
   hit = "It poked a hole in the clouds, and it rained pea soup till Thursday."
   miss = "It missed the goat's ring on Bald Mountain by 15 feet, and he went right on chewing."
-  tab = drop_watched("?stack=rubber_bands-bowling-croquet-jacks-marble&lean=7")
+  tab = open_watched()
+  drop_linked(tab, tall_stack, 7)
   expect becomes_true(12s, () => foot(tab) == hit)
   wait(3800ms)
   expect tab.texts(css(".subtitle:not(.near-miss)")) == [hit]
@@ -231,7 +222,8 @@ test "a second ring's line waits its turn, and her ending waits for that" {
 
 test "a line doesn't use up its turn in a hidden tab" {
   set_time_limit(2m)
-  tab = drop_watched(cats_drop)
+  tab = open_watched()
+  drop_on_the_cat(tab)
   expect becomes_true(10s, () => foot(tab) == cats_line)
   wait(1s)
   tab.hide()
@@ -245,7 +237,8 @@ test "a line doesn't use up its turn in a hidden tab" {
 
 test "changing the lean clears a line that's outstaying its drop, and the next drop doesn't get it" {
   set_time_limit(2m)
-  tab = drop_watched("?stack=croquet-golf-marble&lean=2")
+  tab = open_watched()
+  drop_linked(tab, "croquet-golf-marble", 2)
   wait_for_landing(tab)
   wait(1s)
   expect foot(tab)
@@ -299,7 +292,7 @@ fn Timetable.press(edit self, tab: BrowserTab, control: Control) {
     :replay => pick(tab, ["Slow replay", "Close"])
     :dare => take_dare(tab, "Big gun")
     :lean => tab.type("Lean", if tab.value("Lean") == "7" { "5" } else { "7" })
-    :start_over => pick(tab, ["How to play", "Start over", "Forget them", "Got it"])
+    :start_over => start_over(tab)
     :let_go => press_drop(tab)
   }
 
@@ -322,7 +315,8 @@ test "whatever is pressed, the foot has each ring's line for four seconds, and t
   seed = each(0..2 * Control.all.size)
   var rng = random.new(seed)
   played = drop_near_a_ring(edit rng)
-  tab = drop_watched("{link.query(played.stack, played.lean, none)}")
+  tab = open_watched()
+  drop_linked(tab, played.stack.balls.map(ball => ball.name).join("-"), played.lean)
   var timetable = Timetable {}
   while timetable.heard == 0 { timetable.watch(tab, 1) }
   for control in [Control.all[seed / 2], Control.all[rng.below(Control.all.size)]] {

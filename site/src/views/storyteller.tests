@@ -1,7 +1,8 @@
 import test_tabs { BrowserTab, css, open_tab, wait }
 
 import ../helpers {
-  altimeter, build_the_best, drop_and_skip, listed, pick, press_drop, take_dare, verdict,
+  altimeter, build, drop_and_skip, drop_linked, dud_stack, link_to, listed, pick, press_drop,
+  skip_ahead, take_dare, tall_balls, tall_stack, verdict,
 }
 import ../rules/landmarks { Target }
 import ../rules/wording { Voice }
@@ -46,7 +47,7 @@ test "she names a landmark only once the pea has passed it" {
 // scarecrow at 660 and the railroad at 3,700, and it peaks inside the clouds' ring.
 test "the whole way to the clouds" {
   tab = open_tab("/")
-  build_the_best(tab)
+  build(tab, tall_balls)
   tab.type("Lean", "10")
   drop_and_skip(tab)
   expect named(tab)
@@ -84,17 +85,17 @@ test "a pea goes past what's on its way, and only gets higher than the rest" {
 
 // rules/tale.tests checks that each of these twenty lines speaks only of height.
 test "a pea that comes near no target is told as getting as high as each, in either voice" {
-  (lean, voice, feet, landmarks): (Str, Voice, Str, Str) = each(
+  (lean, voice, feet, landmarks): (Int, Voice, Str, Str) = each(
     (
-      "-10",
+      -10,
       :dry,
       "5,536",
       "porch barn windmill pine steeple kite geese haystack mountain balloon bridge clouds",
     ),
-    ("0", :grand, "5,623", "porch barn windmill pine steeple kite geese mountain balloon clouds"),
+    (0, :grand, "5,623", "porch barn windmill pine steeple kite geese mountain balloon clouds"),
   )
 
-  tab = open_tab("/?stack=rubber_bands-bowling-croquet-jacks-marble&lean={lean}")
+  tab = open_tab(link_to(tall_stack, lean))
   drop_and_skip(tab)
   expect named(tab) == landmarks and tab.has_text(css(".ending"), "It got {feet} feet up")
   expect tab.texts(css(".tale .line")).filter(line => not line.starts_with("It went past"))
@@ -103,24 +104,18 @@ test "a pea that comes near no target is told as getting as high as each, in eit
 }
 
 test "the tip says to lean a stack only if it was dropped upright, and still stands so" {
-  (dropped, since, advice): (Str, Str, Str) = each(
-    ("0", "0", "Now lean it, and go for the rings."),
-    ("0", "1", "Now go for the rings."),
-    ("-1", "-1", "Now go for the rings."),
-    ("10", "0", "Now go for the rings."),
+  (dropped, since, advice): (Int, Str, Str) = each(
+    (0, "0", "Now lean it, and go for the rings."),
+    (0, "1", "Now go for the rings."),
+    (-1, "-1", "Now go for the rings."),
+    (10, "0", "Now go for the rings."),
   )
 
-  tab = open_tab("/?stack=rubber_bands-bowling-croquet-jacks-marble&lean={dropped}")
+  tab = open_tab(link_to(tall_stack, dropped))
   drop_and_skip(tab)
   tab.type("Lean", since)
   expect tab.texts(css(".tip"))
     == ["Almanac tip: That's about as fine a stack as this chest can make. {advice}"]
-}
-
-// The lean is in half degrees.
-fn drop_linked(tab: BrowserTab, stack: Str, lean: Int) {
-  tab.visit("/?stack={stack}&lean={lean}")
-  drop_and_skip(tab)
 }
 
 fn soaks(ball: Str) -> Text { "The {ball} soaks up the bounce. Try something livelier." }
@@ -138,12 +133,13 @@ test "the tip says that heavy goes at the bottom only if that would help, whatev
     ("yarn-pumpkin-golf", soaks("ball of yarn")),
     ("basketball-baseball-rubber_bands-croquet-golf", soaks("baseball")),
     ("baseball-basketball", outweighs("basketball", "baseball")),
-    ("pumpkin-rubber_bands-bowling-croquet-cannonball", outweighs("cannonball", "croquet ball")),
+    (dud_stack, outweighs("cannonball", "croquet ball")),
   )
 
   tab = open_tab("/")
   for lean in [0, 10] {
     drop_linked(tab, stack, lean)
+    skip_ahead(tab)
     expect tab.texts(css(".tip")) == ["Almanac tip: {expected}"]
   }
 }
@@ -157,6 +153,7 @@ fn by_the_barn(figure: Str) -> Text {
 test "she tells of a pea that's 3 feet off the barn's ring, and not of one that's 4.9 off" {
   tab = open_tab("/")
   drop_linked(tab, "rubber_bands", 14)
+  skip_ahead(tab)
   expect named(tab) == "porch barn pump barn" and near_misses(tab) == [by_the_barn("3 feet")]
   expect tab.texts(css(".tale p"))[4..] == [
     by_the_barn("3 feet"),
@@ -165,15 +162,18 @@ test "she tells of a pea that's 3 feet off the barn's ring, and not of one that'
   expect tab.count(css(".tip")) == 1 and tab.count(css(".ringer")) == 0
   expect tab.texts(css(".score")) == ["2 cleared · 0 ribbons"]
   drop_linked(tab, "rubber_bands", 13)
+  skip_ahead(tab)
   expect named(tab) == "porch barn pump" and near_misses(tab) == []
 }
 
 test "a hit is no near miss, and having its ribbon doesn't keep her from telling one" {
   tab = open_tab("/")
   drop_linked(tab, "rubber_bands", 17)
+  skip_ahead(tab)
   expect near_misses(tab) == [] and tab.texts(css(".score")) == ["2 cleared · 1 ribbon"]
   saved = tab.stored(:local, "record")
   drop_linked(tab, "bowling", 20)
+  skip_ahead(tab)
   expect near_misses(tab) == [by_the_barn("1 foot")]
   expect tab.texts(css(".score")) == ["2 cleared · 1 ribbon"]
   expect tab.stored(:local, "record") == saved and tab.stored_keys(:local).size == 1
@@ -190,16 +190,17 @@ test "a near miss goes by the distance before a verdict rounds it" {
 }
 
 test "a pea may nearly hit two rings, or hit one and nearly hit another" {
-  stack = "rubber_bands-bowling-croquet-jacks-marble"
   tab = open_tab("/")
-  drop_linked(tab, stack, 5)
+  drop_linked(tab, tall_stack, 5)
+  skip_ahead(tab)
   expect named(tab).ends_with("railroad clouds mountain")
   expect near_misses(tab) == [
     "It missed the topmost ring up in the clouds by 63 feet, and we had no rain for a month.",
     "It missed the goat's ring on Bald Mountain by 100 feet, and he went right on chewing.",
   ]
   expect tab.texts(css(".score")) == ["10 cleared · 0 ribbons"]
-  drop_linked(tab, stack, 7)
+  drop_linked(tab, tall_stack, 7)
+  skip_ahead(tab)
   expect tab.texts(css(".ringer + .near-miss:not(.ringer)"))
     == ["It missed the goat's ring on Bald Mountain by 15 feet, and he went right on chewing."]
   expect near_misses(tab).size == 1 and tab.texts(css(".score")) == ["10 cleared · 1 ribbon"]
