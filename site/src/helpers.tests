@@ -12,6 +12,10 @@ pub const tall_stack: Text = tall_balls.map(ball => ball.name).join("-")
 // Its pea starts over 9 feet up. It slides off at 8° west, and rises 0.03 of an inch when upright.
 pub const dud_stack = "pumpkin-rubber_bands-bowling-croquet-cannonball"
 
+// Links to drops that would win these dares.
+pub const lone_hand_win = "/?stack=rubber_bands&lean=17"
+pub const twos_company_win = "/?stack=rubber_bands-jacks&lean=0"
+
 pub fn link_to(stack: Str, lean: Int, dare: Dare? = none) -> Text {
   address = "/?stack={stack}&lean={lean}"
   if dare is some(taken) { "{address}&dare={taken.name}" } else { address }
@@ -109,6 +113,8 @@ pub fn listed(tab: BrowserTab) -> List<Text> {
 
 pub fn altimeter(tab: BrowserTab) -> List<Text> { tab.texts(css(".altimeter b")) }
 
+pub fn score(tab: BrowserTab) -> Text { tab.texts(css(".record, .score")).join(", ") }
+
 pub fn ribbons(tab: BrowserTab) -> List<Text> { tab.texts(css(".ladder button:has(.ribbon) b")) }
 
 // Where something is drawn, from a transform that begins "translate(X Y)".
@@ -125,4 +131,11 @@ pub fn measured(tab: BrowserTab, ball: Str) -> Point {
   scale = (drawn_at(tab, ".ring[data-target=barn]").x - porch.x) / 43.0
   shown = drawn_at(tab, ".stage [data-ball={ball}]")
   Point { x: (shown.x - porch.x) / scale - 13.0, y: (porch.y - shown.y) / scale + 18.0 }
+}
+
+// The verdict that a drop gets in a still tab, which comes in place of a tip.
+pub fn try_it(tab: BrowserTab, dare: Dare, stack: Str, lean: Int) -> Text {
+  drop_linked(tab, stack, lean, dare: dare)
+  expect tab.count(css(".tip")) == 0
+  verdict(tab)
 }
