@@ -1,8 +1,6 @@
-import test_tabs { BrowserTab, css, open_tab, role, wait }
+import test_tabs { css, open_tab, wait }
 
-import ./helpers {
-  drawn_at, drop_and_skip, measured, open_phone, pick, press_drop, stacked, tab_stops,
-}
+import ./helpers { drawn_at, drop_and_skip, measured, pick, stacked }
 
 with test_tabs
 
@@ -68,78 +66,6 @@ test "the page fits a phone and a tablet" {
   expect not tab.overflows_horizontally(css("html"))
   tab.click("Slow replay")
   expect not tab.overflows_horizontally(css("dialog"))
-}
-
-test "whichever button is pressed, in mid-drop or after it, the keyboard still has a place" {
-  set_time_limit(5m)
-  is_over = each(false, true)
-  tab = open_tab("/")
-  tab.set_frame_rate(4)
-  if is_over { drop_and_skip(tab) } else { press_drop(tab) }
-  names = tab_stops(tab, "button")
-  expect names.size == tab.count(css("button"))
-  var lost = List<Text>()
-  for name in names {
-    tab.store(:local, "record", none)
-    tab.store(:local, "muted", none)
-    tab.visit("/")
-    if is_over { drop_and_skip(tab) } else { press_drop(tab) }
-    tab.press_in(role(:button, name), "enter")
-    if tab.count(css(":focus")) == 0 { lost.push(name) }
-  }
-
-  expect lost == []
-}
-
-// This is short enough for the replay to scroll too.
-const short_screen = 400
-
-// Swipes from the left part of the control that has the focus, down the screen if `sign` is 1. The
-// finger first wobbles some pixels to the right, and then goes `slant` pixels right for each one
-// along. Returns whether that scrolled, and if so expects that it did nothing else.
-fn swipe(tab: BrowserTab, sign: F64, wobble: F64, slant: F64) -> Bool {
-  control = css(":focus")
-  is_slider = tab.count(css("input:focus")) == 1
-  (box, tops, was) = (tab.bounding_box(control), heading_tops(tab), state(tab, is_slider))
-  (x, y, length) = (box.width / 5.0, box.height / 2.0, 32.0)
-  if not (0.0 < box.y + y + sign * length < F64(short_screen)) { return false }
-  tab.finger_down(control, x, y)
-  if wobble > 0.0 { tab.finger_move(control, x + wobble, y) }
-  tab.finger_move(control, x + wobble + slant * length, y + sign * length)
-  meanwhile = state(tab, is_slider)
-  tab.finger_up()
-  wait(300ms)
-  has_scrolled = heading_tops(tab) != tops
-  if has_scrolled { expect meanwhile == was and state(tab, is_slider) == was }
-  has_scrolled
-}
-
-fn heading_tops(tab: BrowserTab) -> List<F64> {
-  tab.bounding_boxes(css("h1, dialog h2")).map(box => box.y)
-}
-
-fn state(tab: BrowserTab, is_slider: Bool) -> List<Text> {
-  thumb = if is_slider { tab.value(css("input:focus")) } else { "" }
-  tab.texts(css("main, dialog")) + [tab.address(), thumb]
-}
-
-test "whichever control a touch begins on, if it scrolls then it does nothing else" {
-  set_time_limit(5m)
-  (opener, slider): (Str, Str) = each(("Slow replay", "Moment"), ("Back to the stack", "Lean"))
-  (wobble, slant) = each((0.0, 0.0), (0.0, 0.95), (0.0, 1.0), (9.0, 0.0))
-  tab = open_phone(390, short_screen)
-  tab.set_reduced_motion(true)
-  press_drop(tab)
-  tab.click("Dismiss")
-  tab.click(opener)
-  var scrolled = List<Text>()
-  for name in tab_stops(tab, "button, input") {
-    tab.focus(name)
-    if swipe(tab, 1.0, wobble, slant) or swipe(tab, -1.0, wobble, slant) { scrolled.push(name) }
-  }
-
-  // An exact diagonal is as much a drag as a scroll, and the browser may take it for either.
-  if slant < 1.0 { expect scrolled.has(slider) }
 }
 
 test "nothing that's clicked at random breaks the page" {

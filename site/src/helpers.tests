@@ -139,3 +139,18 @@ pub fn try_it(tab: BrowserTab, dare: Dare, stack: Str, lean: Int) -> Text {
   expect tab.count(css(".tip")) == 0
   verdict(tab)
 }
+
+const landmark_words = "porch barn windmill pine steeple kite geese mountain balloon clouds"
+  + " county bridge haystack pump scarecrow railroad"
+
+// The landmarks that are named anywhere in her panel, in the order that they're read.
+pub fn named(tab: BrowserTab) -> Text {
+  var words = List<Text>()
+  for text in tab.texts(css(".storyteller p")) {
+    for word in landmark_words.words() {
+      if text.lower_ascii().contains(word) { words.push(word) }
+    }
+  }
+
+  words.join(" ")
+}

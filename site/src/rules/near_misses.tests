@@ -12,7 +12,7 @@ fn missed(balls: [Ball], lean: Lean) -> List<(Target, Int)> {
   found(Drop(Stack.of(balls), lean).pea()).map(miss => (miss.target, miss.feet))
 }
 
-// These are the ticket's drops. A lean is in half degrees.
+// The rings that each drop nearly hits, and by how many feet. A lean is in half degrees.
 test missed {
   [:rubber_bands], 14        => [(:barn, 3)]
   [:rubber_bands], 13        => []

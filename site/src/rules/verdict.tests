@@ -5,7 +5,7 @@ fn verdict_on(dare: Dare, balls: [Ball], lean: Lean) -> Text {
   Verdict.of(dare, Drop(Stack.of(balls), lean)).text()
 }
 
-// These are the ticket's drops. A lean is in half degrees.
+// Each kind of verdict, and each way of missing. A lean is in half degrees.
 test verdict_on {
   :twos_company, [:bowling, :jacks], 0                     => "13 ft too low"
   :twos_company, [:rubber_bands, :marble], 0               => "17 ft too low"

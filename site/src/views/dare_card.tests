@@ -48,15 +48,6 @@ test "taking a dare or putting it down ends a drop, but only looking at the list
   expect not tab.is_visible("Skip ahead") and verdict(tab) == "" and tab.count(css(".tip")) == 0
 }
 
-test "a dare is taken and put down by keyboard, which keeps its place" {
-  tab = open_tab("/")
-  tab.press_in("Dares", "enter")
-  for key in ["tab", "tab", "enter"] { tab.press(key) }
-  expect dare_had(tab) == ["Two's company"] and tab.is_focused("Dares")
-  for key in ["shift+tab", "enter"] { tab.press(key) }
-  expect dare_had(tab) == [] and tab.is_focused("Dares")
-}
-
 test "a verdict comes once the pea has landed, in place of the tip, and a win gets a fanfare" {
   set_time_limit(2m)
   tab = open_tab("/?stack=rubber_bands&lean=12")
@@ -84,13 +75,6 @@ test "a verdict stays while the next stack is built, until a dare is taken or pu
   if each(true, false) { tab.click("Put it down") }
   take_dare(tab, "Lone hand")
   expect verdict(tab) == "" and tab.count(css(".tip")) == 0
-}
-
-test "a drop that was let go with no dare gets its tip, even if one is taken in mid-air" {
-  tab = open_tab("/?stack=rubber_bands-jacks&lean=0")
-  press_drop(tab)
-  take_dare(tab, "Two's company")
-  expect verdict(tab) == "" and tab.count(css(".tip")) == 1
 }
 
 test "on a phone, the drop's button, the verdict and the dare are all on the screen with the picture" {

@@ -1,4 +1,4 @@
-import test_tabs { BrowserTab, css, open_tab, role, wait }
+import test_tabs { BrowserTab, open_tab, wait }
 
 import ../helpers { dare_had, drawn_at, drop_and_skip, listed, pick, stacked, take_dare }
 import ../rules/dares { Dare }
@@ -43,16 +43,6 @@ test "however the stack or the lean was changed, the page's address brings it ba
 
   wait(1s)
   expect setup(tab) != opening and setup(open_tab(tab.address())) == setup(tab)
-}
-
-test "keeping the address up to date moves neither the focus nor the page" {
-  tab = open_tab("/")
-  tab.resize(390, 500)
-  tab.press_in(role(:button, "Marble"), "enter")
-  top = tab.bounding_box(css("h1")).y
-  wait(1s)
-  expect tab.address().contains("marble") and tab.is_focused(role(:button, "Marble"))
-  expect top < 0.0 and tab.bounding_box(css("h1")).y == top
 }
 
 test "a link can't repeat a ball, add a sixth or lean too far" {

@@ -1,6 +1,7 @@
+// A touch that scrolls does nothing else, and one that doesn't still works a slider.
 import test_tabs { BrowserTab, css, wait }
 
-import ../helpers { open_phone, press_drop }
+import ../helpers { open_phone, press_drop, tab_stops }
 
 with test_tabs
 
@@ -77,4 +78,55 @@ test "a second finger that lands on the slider during a scroll leaves the lean a
   tab.finger_down("Lean", 20.0, 10.0, finger: 2)
   for finger in [2, 1] { tab.finger_up(finger: finger) }
   expect lean(tab) == ("3.5° east", "7", "7")
+}
+
+// This is short enough for the replay to scroll too.
+const short_screen = 400
+
+fn heading_tops(tab: BrowserTab) -> List<F64> {
+  tab.bounding_boxes(css("h1, dialog h2")).map(box => box.y)
+}
+
+fn state(tab: BrowserTab, is_slider: Bool) -> List<Text> {
+  thumb = if is_slider { tab.value(css("input:focus")) } else { "" }
+  tab.texts(css("main, dialog")) + [tab.address(), thumb]
+}
+
+// Swipes from the left part of the control that has the focus, down the screen if `sign` is 1. The
+// finger first wobbles some pixels to the right, and then goes `slant` pixels right for each one
+// along. Returns whether that scrolled, and if so expects that it did nothing else.
+fn swipe(tab: BrowserTab, sign: F64, wobble: F64, slant: F64) -> Bool {
+  control = css(":focus")
+  is_slider = tab.count(css("input:focus")) == 1
+  (box, tops, was) = (tab.bounding_box(control), heading_tops(tab), state(tab, is_slider))
+  (x, y, length) = (box.width / 5.0, box.height / 2.0, 32.0)
+  if not (0.0 < box.y + y + sign * length < F64(short_screen)) { return false }
+  tab.finger_down(control, x, y)
+  if wobble > 0.0 { tab.finger_move(control, x + wobble, y) }
+  tab.finger_move(control, x + wobble + slant * length, y + sign * length)
+  meanwhile = state(tab, is_slider)
+  tab.finger_up()
+  wait(300ms)
+  has_scrolled = heading_tops(tab) != tops
+  if has_scrolled { expect meanwhile == was and state(tab, is_slider) == was }
+  has_scrolled
+}
+
+test "whichever control a touch begins on, if it scrolls then it does nothing else" {
+  set_time_limit(5m)
+  (opener, slider): (Str, Str) = each(("Slow replay", "Moment"), ("Back to the stack", "Lean"))
+  (wobble, slant) = each((0.0, 0.0), (0.0, 0.95), (0.0, 1.0), (9.0, 0.0))
+  tab = open_phone(390, short_screen)
+  tab.set_reduced_motion(true)
+  press_drop(tab)
+  tab.click("Dismiss")
+  tab.click(opener)
+  var scrolled = List<Text>()
+  for name in tab_stops(tab, "button, input") {
+    tab.focus(name)
+    if swipe(tab, 1.0, wobble, slant) or swipe(tab, -1.0, wobble, slant) { scrolled.push(name) }
+  }
+
+  // An exact diagonal is as much a drag as a scroll, and the browser may take it for either.
+  if slant < 1.0 { expect scrolled.has(slider) }
 }
