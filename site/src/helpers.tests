@@ -154,3 +154,5 @@ pub fn named(tab: BrowserTab) -> Text {
 
   words.join(" ")
 }
+
+pub fn caption(tab: BrowserTab) -> Text { tab.texts(css(".caption")).join("") }

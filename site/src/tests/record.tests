@@ -2,8 +2,8 @@
 import test_tabs { css, open_tab, role, wait }
 
 import ../helpers {
-  build, drop_and_skip, link_to, open_still, open_watched, pick, press_drop, ribbons, score,
-  skip_ahead, stacked, starting_over, tall_balls, tall_stack,
+  build, drop_and_skip, drop_linked, link_to, open_still, open_watched, pick, press_drop, ribbons,
+  score, skip_ahead, stacked, starting_over, tall_balls, tall_stack,
 }
 
 with test_tabs
@@ -66,6 +66,27 @@ test "a record and a ribbon outlast a worse drop and a reload, and the stack can
   expect stacked(tab)
     == ["Pea", "Marble", "Jacks ball", "Croquet ball", "Bowling ball", "Rubber-band ball"]
   expect tab.is_visible("5.0° east")
+}
+
+test "the record's button, pressed in mid-air, builds the record that there is once that drop ends" {
+  set_time_limit(2m)
+  tab = open_watched()
+  drop_linked(tab, "golf", 0)
+  skip_ahead(tab)
+  is_tall = each(true, false)
+  drop_linked(tab, if is_tall { tall_stack } else { "" }, 7)
+  wait(1s)
+  expect tab.is_visible("Skip ahead")
+  tab.click("Record: 35 ft")
+  expect not tab.is_visible("Skip ahead")
+  expect tab.is_visible("A blue ribbon for the clouds!") == is_tall
+  if is_tall {
+    expect tab.is_visible("Record: 5,580 ft") and tab.is_visible("3.5° east")
+    expect stacked(tab)[1..] == tall_balls.reversed().map(ball => "{ball.label}")
+  } else {
+    expect tab.is_visible("Record: 35 ft") and tab.is_visible("upright")
+    expect stacked(tab) == ["Pea", "Golf ball"]
+  }
 }
 
 test "no other control lowers the record or takes a ribbon away" {

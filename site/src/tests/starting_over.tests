@@ -2,8 +2,8 @@
 import test_tabs { open_tab }
 
 import ../helpers {
-  dare_had, drop_and_skip, listed, lone_hand_win, pick, press_drop, score, start_over, take_dare,
-  twos_company_win, verdict,
+  dare_had, drop_and_skip, link_to, listed, lone_hand_win, pick, press_drop, score, start_over,
+  take_dare, twos_company_win, verdict,
 }
 
 with test_tabs
@@ -24,6 +24,16 @@ test "starting over in mid-air forgets that try too, and shows no verdict" {
   press_drop(tab)
   start_over(tab)
   expect listed(tab) == ["0 of 8 won"] and verdict(tab) == "" and dare_had(tab) == ["Lone hand"]
+}
+
+test "starting over in another tab leaves this one its dare and a miss's verdict, but no prizes" {
+  first = open_tab(link_to("rubber_bands", 12))
+  take_dare(first, "Lone hand")
+  drop_and_skip(first)
+  expect verdict(first) == "Missed the ring by 6 ft"
+  start_over(open_tab("/"))
+  expect dare_had(first) == ["Lone hand"] and verdict(first) == "Missed the ring by 6 ft"
+  expect listed(first) == ["0 of 8 won"] and score(first) == "0 cleared · 0 ribbons"
 }
 
 // This is just what the page saved before it had dares.

@@ -1,7 +1,7 @@
 // A touch that scrolls does nothing else, and one that doesn't still works a slider.
 import test_tabs { BrowserTab, css, wait }
 
-import ../helpers { open_phone, press_drop, tab_stops }
+import ../helpers { caption, drop_linked, open_phone, press_drop, tab_stops }
 
 with test_tabs
 
@@ -78,6 +78,22 @@ test "a second finger that lands on the slider during a scroll leaves the lean a
   tab.finger_down("Lean", 20.0, 10.0, finger: 2)
   for finger in [2, 1] { tab.finger_up(finger: finger) }
   expect lean(tab) == ("3.5° east", "7", "7")
+}
+
+test "a tap on the replay's slider while it plays goes to that moment, and stays there" {
+  set_time_limit(2m)
+  tab = open_phone(390, 800)
+  drop_linked(tab, "basketball-baseball", 0)
+  tab.click("Slow replay")
+  wait(500ms)
+  expect tab.is_visible("Pause")
+  slider = tab.bounding_box("Moment")
+  tab.finger_down("Moment", slider.width * 0.62, slider.height / 2.0)
+  tab.finger_up()
+  expect caption(tab).starts_with("Knock 2 of 3.")
+  tapped = tab.value("Moment")
+  wait(3s)
+  expect tab.value("Moment") == tapped and tab.is_visible("Play")
 }
 
 // This is short enough for the replay to scroll too.

@@ -1,6 +1,6 @@
 import test_tabs { BrowserTab, css, wait }
 
-import ../helpers { drawn_at, drop_and_skip, open_watched, pick, press_drop }
+import ../helpers { caption, drawn_at, drop_and_skip, drop_linked, open_watched, pick, press_drop }
 
 with test_tabs
 
@@ -13,7 +13,6 @@ fn open_replay() -> BrowserTab {
   tab
 }
 
-fn caption(tab: BrowserTab) -> Text { tab.texts(css(".caption")).join("") }
 fn speeds(tab: BrowserTab) -> Text { tab.texts(css(".speed")).join(", ") }
 fn energy(tab: BrowserTab) -> Text { tab.texts(css(".energy b")).join("") }
 fn style(tab: BrowserTab, selector: Str) -> Text { tab.attribute(css(selector), "style") else "" }
@@ -77,6 +76,20 @@ test "it plays by itself, pauses, and starts again from the end" {
   expect caption(tab).starts_with("The knocking is over")
   tab.click("Play")
   expect caption(tab).starts_with("The whole stack")
+}
+
+// No stack has more knocks than this one.
+test "the longest replay takes about 15 seconds" {
+  set_time_limit(2m)
+  tab = open_watched()
+  drop_linked(tab, "bowling-rubber_bands-jacks-yarn-pumpkin", 0)
+  tab.click("Slow replay")
+  wait(14s)
+  expect caption(tab).starts_with("Knock ") and caption(tab).contains(" of 64.")
+  expect tab.is_visible("Pause")
+  wait(2s)
+  expect caption(tab) == "The knocking is over, and the pea is doing 0 mph."
+    and tab.is_visible("Play")
 }
 
 test "it shows the stack that was dropped, and not one that's half built" {

@@ -1,7 +1,8 @@
 import test_tabs { css, open_tab, wait }
 
 import ../helpers {
-  altimeter, build, drop_and_skip, link_to, named, pick, press_drop, tall_balls, tall_stack,
+  altimeter, build, drop_and_skip, drop_linked, link_to, named, open_still, pick, press_drop,
+  tall_balls, tall_stack,
 }
 import ../rules/landmarks { Target }
 import ../rules/wording { Voice }
@@ -85,4 +86,33 @@ test "a pea that comes near no target is told as getting as high as each, in eit
   expect tab.texts(css(".tale .line")).filter(line => not line.starts_with("It went past"))
     == Target.all.map(target => "{wording.sentence(:rose_past(target), voice)}")
   expect tab.texts(css(".score")) == ["10 cleared · 0 ribbons"]
+}
+
+test "a pea that's dropped by itself gets only an opening and an ending, and sets a record" {
+  tab = open_tab(link_to("", 3))
+  drop_and_skip(tab)
+  expect tab.texts(css(".tale p")) == [
+    "I once saw a pea dropped all by its lonesome.",
+    "It got 5 feet up, and came down 1 foot to the east. Even I can't stretch that.",
+  ]
+  expect tab.is_visible("Record: 5 ft")
+}
+
+test "she names the county line only if the pea gets that far" {
+  tab = open_still()
+  drop_linked(tab, tall_stack, -13)
+  expect tab.texts(css(".tale .line")).last()
+    == "It crossed the county line, where the sheriff had to let it go."
+  expect tab.has_text(css(".ending"), "5,476 feet up")
+  expect tab.has_text(css(".ending"), "2,576 feet to the west")
+  drop_linked(tab, tall_stack, -12)
+  expect tab.has_text(css(".ending"), "2,386 feet to the west")
+    and not named(tab).contains("county")
+}
+
+test "a pea that peaks half a foot under the clouds doesn't get them" {
+  tab = open_tab(link_to(tall_stack, -20))
+  drop_and_skip(tab)
+  expect tab.has_text(css(".ending"), "5,279 feet up") and not named(tab).contains("clouds")
+  expect tab.texts(css(".score")) == ["9 cleared · 0 ribbons"]
 }
