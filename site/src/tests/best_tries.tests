@@ -2,8 +2,8 @@
 import test_tabs { BrowserTab, css, open_tab, role, wait }
 
 import ../helpers {
-  dare_had, drop_and_skip, dud_stack, listed, lone_hand_win, open_still, press_drop, ribbons,
-  skip_ahead, stacked, take_dare, try_it, twos_company_win, verdict,
+  dare_had, drawn_at, drop_and_skip, dud_stack, listed, lone_hand_win, open_still, press_drop,
+  ribbons, skip_ahead, stacked, take_dare, try_it, twos_company_win, verdict,
 }
 import ../rules/dares { Dare }
 
@@ -97,6 +97,18 @@ test "a best try's button, pressed in mid-air, builds the best that there is onc
   rebuild(tab, :lone_hand)
   expect verdict(tab) == "" and tab.is_visible("8.5° east")
   expect listed(tab) == ["1 of 8 won", "Lone hand: Dare won!"]
+}
+
+test "a best try's button shows its dare's goal, and even the quickest reload keeps what it built" {
+  tab = open_still()
+  _ = try_it(tab, :needle, "yarn", -3)
+  tab.visit("/")
+  rebuild(tab, :needle)
+  mark = drawn_at(tab, ".goal-mark")
+  expect 0.0 < mark.x < 700.0 and 0.0 < mark.y < 700.0
+  tab.reload()
+  expect stacked(tab) == ["Pea", "Ball of yarn"] and tab.is_visible("1.5° west")
+  expect dare_had(tab) == ["Needle in the haystack"]
 }
 
 test "a try isn't shown in mid-air, and counts only for the dare that it was let go on" {

@@ -147,6 +147,20 @@ test "a record and a dare aren't praised once another tab has started over" {
   expect praise(first) == [] and score(first) == "0 cleared · 0 ribbons"
 }
 
+test "praise comes back with a prize that's won again, but not for a record that was lost in mid-air" {
+  set_time_limit(2m)
+  is_midway = each(false, true)
+  link = "{twos_company_win}&dare=twos_company"
+  (first, second) = (open_tab(link), open_tab(link))
+  press_drop(first)
+  if not is_midway { skip_ahead(first) }
+  start_over(second)
+  if is_midway { skip_ahead(first) }
+  drop_and_skip(second)
+  expect score(first) == score(second)
+  expect first.is_visible("Dare won!") and first.is_visible(new_record) == not is_midway
+}
+
 type OtherTab = wins_every_ribbon | beats_the_record | starts_over
 
 // One drop gets 46 feet, and wins the barn's ribbon and its dare. The other gets 47, and just

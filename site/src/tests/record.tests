@@ -2,8 +2,8 @@
 import test_tabs { css, open_tab, role, wait }
 
 import ../helpers {
-  build, drop_and_skip, drop_linked, link_to, open_still, open_watched, pick, press_drop, ribbons,
-  score, skip_ahead, stacked, starting_over, tall_balls, tall_stack,
+  build, drop_and_skip, drop_linked, dud_stack, link_to, lone_hand_win, open_still, open_watched,
+  pick, press_drop, ribbons, score, skip_ahead, stacked, starting_over, tall_balls, tall_stack,
 }
 
 with test_tabs
@@ -35,6 +35,22 @@ test "from the moment it's let go, a drop is there for the next visit, but isn't
   wait(each(0ms, 1s, 3s))
   expect score(tab) == "0 cleared · 0 ribbons"
   expect score(open_tab("/")) == "Record: 40 ft, 2 cleared · 0 ribbons"
+}
+
+test "a drop in mid-air holds back another tab's prizes only where it may have won some itself" {
+  set_time_limit(2m)
+  (link, shows_record, shows_win): (Text, Bool, Bool) = each(
+    (link_to("golf", 0, dare: :lone_hand), false, false),
+    (link_to("golf", 0, dare: :big_gun), false, true),
+    (link_to("golf", 0), false, true),
+    (link_to(dud_stack, 0, dare: :pumpkin_pie), true, true),
+  )
+
+  (first, second) = (open_tab(link), open_tab("{lone_hand_win}&dare=lone_hand"))
+  press_drop(first)
+  drop_and_skip(second)
+  expect first.is_visible("Skip ahead") and first.is_visible("Record: 46 ft") == shows_record
+  expect first.has_text(css("#dares small"), "1/8") == shows_win
 }
 
 test "a ring that's been flown through is still won if the page is reloaded before the pea lands" {
