@@ -1,7 +1,8 @@
 // The rings that the pea only just missed.
+import ./approach { Approach, closest_approach }
 import ./flight { Flight }
 import ./landmarks { Target }
-import ./sightings { Approach, Sighting }
+import ./sightings { Sighting }
 
 // The moment is when the pea was closest, in nanoseconds from the bounce. It may have been under
 // the ring, and not yet have passed the target.
@@ -10,12 +11,12 @@ pub data NearMiss { target: Target, moment: Size, feet: Int, had_passed_target: 
 // The pea was never in the ring, but came within the ring's radius of its edge.
 pub spec fn nearly_hits(pea: Flight, target: Target) -> Bool {
   not sightings.along(pea).any(seen => seen.sight == :ringed(target))
-    and sightings.closest_approach(pea, target.ring()).distance <= 2.0 * target.ring_radius
+    and closest_approach(pea, target.ring()).distance <= 2.0 * target.ring_radius
 }
 
 // It's at the moment when the pea was closest, and its figure is for that moment.
 pub spec fn is_true_of(pea: Flight, miss: NearMiss) -> Bool {
-  closest = sightings.closest_approach(pea, miss.target.ring())
+  closest = closest_approach(pea, miss.target.ring())
   nearly_hits(pea, miss.target)
     and miss.moment == closest.moment
     and miss.feet == feet_off(closest, miss.target)
@@ -29,7 +30,7 @@ pub fn NearMiss.of(pea: Flight, seen: [Sighting], target: Target) -> NearMiss? {
   claim if result is some(miss) { miss.target == target and is_true_of(pea, miss) }
 
   if seen.any(sighting => sighting.sight == :ringed(target)) { return none }
-  closest = sightings.closest_approach(pea, target.ring())
+  closest = closest_approach(pea, target.ring())
   if closest.distance <= 2.0 * target.ring_radius {
     moment = closest.moment
     had_passed_target = seen.any(it => it.sight == :rose_past(target) and it.moment <= moment)

@@ -29,7 +29,7 @@ test missed {
 fn expect_as_solved(pea: Flight) {
   var solved = List<(Target, F64, F64)>()
   for target in Target.all {
-    (distance, seconds) = sightings.solve_closest(pea, target.ring())
+    (distance, seconds) = approach.solve_closest(pea, target.ring())
     gap = distance - target.ring_radius
     if 0.0 < gap <= target.ring_radius { solved.push((target, gap, seconds)) }
   }

@@ -1,4 +1,5 @@
 // How a drop did against a dare.
+import ./approach
 import ./balls { Ball }
 import ./dares { Dare, Goal }
 import ./drop { Drop }
@@ -41,7 +42,7 @@ fn judge(goal: Goal, pea: Flight) -> Verdict {
       if east > east_end { return :missed(:too_far_east, east - east_end) }
     }
     :ring(target) => if not sightings.along(pea).any(seen => seen.sight == :ringed(target)) {
-      closest = sightings.closest_approach(pea, target.ring())
+      closest = approach.closest_approach(pea, target.ring())
       return :missed(:off_the_ring, near_misses.feet_off(closest, target))
     }
   }
