@@ -1,7 +1,6 @@
 // A tip on what held a stack back the most.
 import ./balls { Ball }
 import ./drop { Drop }
-import ./flight { whole_feet }
 import ./stack { Stack }
 
 pub fn tip(stack: Stack, is_leaning: Bool = false) -> Text {
@@ -30,7 +29,7 @@ pub fn tip(stack: Stack, is_leaning: Bool = false) -> Text {
 
 fn upright_feet(stack: Stack) -> Int {
   pea = Drop(stack, 0).pea()
-  if pea.is_dud() { 0 } else { whole_feet(pea.peak().y) }
+  if pea.is_dud() { 0 } else { pea.peak_feet() }
 }
 
 // The lowest ball that weighs less than `times` the one on top of it, along with that one.

@@ -56,6 +56,9 @@ pub fn Flight.peak_time(self) -> Size { to_ms(@velocity.y / gravity + 0.0005) }
 pub fn Flight.peak(self) -> Point { @at(@peak_time()) }
 pub fn Flight.landing(self) -> Point { @at(@duration) }
 
+// The height that a player is told.
+pub fn Flight.peak_feet(self) -> Int { whole_feet(@peak().y) }
+
 // A dud rises less than an inch above where it began.
 pub fn Flight.is_dud(self) -> Bool { @peak().y - @start.y < 1.0 / 12.0 }
 

@@ -25,7 +25,7 @@ pub fn Praise.of(tale: Tale, before: Record, held: Record) -> Praise {
     result.ribbons.is_empty() and not result.completes_set
   }
 
-  feet = whole_feet(tale.pea.peak().y)
+  feet = tale.pea.peak_feet()
   ribbons = held.ribbons.filter(it => tale.tells(:ringed(it)) and not before.ribbons.has(it))
   Praise {
     is_record: feet > before.feet and feet == held.feet,

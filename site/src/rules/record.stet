@@ -65,7 +65,7 @@ pub fn Record.add(edit self, tale: Tale) {
     if ever_passes(pea, :ringed(target)) { tale.tells(:ringed(target)) }
   }
 
-  feet = whole_feet(tale.pea.peak().y)
+  feet = tale.pea.peak_feet()
   if feet > @feet {
     (@feet, @balls, @lean) = (feet, tale.played.stack.balls, tale.played.lean)
   }

@@ -103,7 +103,7 @@ pub fn Tale.of(drop: Drop) -> Tale {
   claim result.ending == ending(drop.pea(), sightings.along(drop.pea()).is_empty())
 
   pea = drop.pea()
-  voice: Voice = if whole_feet(pea.peak().y) % 2 == 0 { :dry } else { :grand }
+  voice: Voice = if pea.peak_feet() % 2 == 0 { :dry } else { :grand }
   seen = sightings.along(pea)
   var lines = seen.map(it => Line { event: :passed(it), text: wording.sentence(it.sight, voice) })
   for done, target in Target.all {
@@ -168,14 +168,18 @@ fn opening(drop: Drop) -> Text {
 fn ending(pea: Flight, passed_nothing: Bool) -> Text {
   if pea.is_dud() { return thud }
 
-  (height, east) = (feet(pea.peak().y), pea.landing().x)
+  (height, east) = (feet(pea.peak_feet()), pea.landing().x)
   side = if east < 0.0 { "west" } else { "east" }
-  spot = if whole_feet(east) == 0 { "right where it started" } else { "{feet(east)} to the {side}" }
+  spot = if whole_feet(east) == 0 {
+    "right where it started"
+  } else {
+    "{feet(whole_feet(east))} to the {side}"
+  }
+
   oath = if passed_nothing { "Even I can't stretch that." } else { "And that's the honest truth." }
   "It got {height} up, and came down {spot}. {oath}"
 }
 
-fn feet(distance: F64) -> Text {
-  count = whole_feet(distance)
+fn feet(count: Int) -> Text {
   if count == 1 { "1 foot" } else { "{count.with_commas()} feet" }
 }

@@ -32,7 +32,7 @@ pub fn Verdict.of(dare: Dare, played: Drop) -> Verdict {
 fn judge(goal: Goal, pea: Flight) -> Verdict {
   match goal {
     :clear(target) => {
-      up = whole_feet(pea.peak().y)
+      up = pea.peak_feet()
       if up < target.height { return :missed(:too_low, target.height - up) }
     }
     :land(west_end, east_end) => {
