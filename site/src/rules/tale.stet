@@ -1,12 +1,10 @@
 // The storyteller's report of a drop.
 import ./drop { Drop }
-import ./flight { Flight, Point, nanos_per_ms, whole_feet }
+import ./flight { Flight, Point, nanos_per_ms }
 import ./landmarks { Target }
 import ./near_misses { NearMiss }
 import ./sightings { Sight, Sighting, really_happened }
 import ./wording { Voice }
-
-pub const thud = "Thud. That pea never rose an inch, and I won't say it did."
 
 pub type Event = passed(Sighting) | missed(NearMiss)
 pub data Line { event: Event, text: Text }
@@ -77,7 +75,7 @@ pub type Tale {
     }
   }
   // A dud ends with a thud, and no other drop does.
-  claim (@ending == thud) == @pea.is_dud()
+  claim (@ending == wording.thud) == @pea.is_dud()
 
 spec fn is_true(line: Line, pea: Flight, voice: Voice) -> Bool {
   match line.event {
@@ -100,7 +98,7 @@ pub fn Tale.of(drop: Drop) -> Tale {
   claim sightings_in(result.lines) == sightings.along(drop.pea())
 
   // A near miss has no say in her ending.
-  claim result.ending == ending(drop.pea(), sightings.along(drop.pea()).is_empty())
+  claim result.ending == wording.ending(drop.pea(), sightings.along(drop.pea()).is_empty())
 
   pea = drop.pea()
   voice: Voice = if pea.peak_feet() % 2 == 0 { :dry } else { :grand }
@@ -123,8 +121,8 @@ pub fn Tale.of(drop: Drop) -> Tale {
   Tale {
     played: drop,
     pea,
-    opening: opening(drop),
-    ending: ending(pea, seen.is_empty()),
+    opening: wording.opening(drop.stack),
+    ending: wording.ending(pea, seen.is_empty()),
     lines,
     voice,
   }
@@ -158,28 +156,3 @@ pub fn Tale.told_by(self, time: Size) -> List<Line> {
 }
 
 pub fn Tale.tells(self, sight: Sight) -> Bool { @lines.any(line => line.tells(sight)) }
-
-fn opening(drop: Drop) -> Text {
-  if drop.stack.balls.is_empty() { return "I once saw a pea dropped all by its lonesome." }
-  pile = drop.stack.balls.reversed().map(ball => " on a {ball.noun()}").join("")
-  "I once saw a pea{pile}, and down they all came."
-}
-
-fn ending(pea: Flight, passed_nothing: Bool) -> Text {
-  if pea.is_dud() { return thud }
-
-  (height, east) = (feet(pea.peak_feet()), pea.landing().x)
-  side = if east < 0.0 { "west" } else { "east" }
-  spot = if whole_feet(east) == 0 {
-    "right where it started"
-  } else {
-    "{feet(whole_feet(east))} to the {side}"
-  }
-
-  oath = if passed_nothing { "Even I can't stretch that." } else { "And that's the honest truth." }
-  "It got {height} up, and came down {spot}. {oath}"
-}
-
-fn feet(count: Int) -> Text {
-  if count == 1 { "1 foot" } else { "{count.with_commas()} feet" }
-}

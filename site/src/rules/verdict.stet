@@ -8,6 +8,7 @@ import ./landmarks { Target }
 import ./near_misses
 import ./sightings
 import ./tale { Tale }
+import ./wording
 
 pub type Miss = too_low | too_far_east | too_far_west | off_the_ring
 pub type Verdict = against_terms | dud | won | missed(how: Miss, feet: Int)
@@ -96,7 +97,7 @@ spec fn is_off_by(goal: Goal, pea: Flight, how: Miss, feet: Int) -> Bool {
 // She never says "Thud" of a drop that won or was measured, and always does of one that's "A dud".
 pub proof fn agrees_on_duds(dare: Dare, played: Drop) {
   claim Verdict.of(dare, played) == :against_terms
-    or (Verdict.of(dare, played) == :dud) == (Tale.of(played).ending == tale.thud)
+    or (Verdict.of(dare, played) == :dud) == (Tale.of(played).ending == wording.thud)
 }
 
 // No height is won unless she tells of the pea getting as high as that target.

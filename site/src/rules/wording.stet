@@ -1,11 +1,25 @@
-// Aunt Tabitha's words. A sentence about a sight names that landmark and no other, one about a near
-// miss names its target only if the pea had passed it, and the rest name none at all.
+// Aunt Tabitha's words. A sentence about a sight names that landmark and no other, and one about a
+// near miss names its target only if the pea had passed it. Her opening and her ending name none.
+import ./flight { Flight, whole_feet }
 import ./landmarks { Place, Target }
 import ./near_misses { NearMiss }
 import ./sightings { Sight }
+import ./stack { Stack }
 
 // She has two ways to tell each height, so that her tales don't all sound the same.
 pub type Voice = dry | grand
+
+// What she says until there's a drop to tell of.
+pub const greeting: List<Text> = [
+  "Pull up a chair. When a big ball bounces, it hands its hurry to the little one on top, and that one hands it to a littler one still.",
+  "You do the dropping, child, and I'll tell folks what the pea did.",
+]
+
+pub fn opening(stack: Stack) -> Text {
+  if stack.balls.is_empty() { return "I once saw a pea dropped all by its lonesome." }
+  pile = stack.balls.reversed().map(ball => " on a {ball.noun()}").join("")
+  "I once saw a pea{pile}, and down they all came."
+}
 
 pub fn sentence(sight: Sight, voice: Voice) -> Str {
   match sight {
@@ -18,8 +32,22 @@ pub fn sentence(sight: Sight, voice: Voice) -> Str {
 pub fn near_miss(miss: NearMiss) -> Text {
   (ring, whereabouts, upshot) = missing(miss.target)
   named = if miss.had_passed_target { "{ring} {whereabouts}" } else { "{ring}" }
-  "It missed {named} by {miss.feet.with_noun("foot", "feet")}, and {upshot}."
+  "It missed {named} by {feet(miss.feet)}, and {upshot}."
 }
+
+pub const thud = "Thud. That pea never rose an inch, and I won't say it did."
+
+pub fn ending(pea: Flight, passed_nothing: Bool) -> Text {
+  if pea.is_dud() { return thud }
+
+  east = pea.landing().x
+  (out, side) = (whole_feet(east), if east < 0.0 { "west" } else { "east" })
+  spot = if out == 0 { "right where it started" } else { "{feet(out)} to the {side}" }
+  oath = if passed_nothing { "Even I can't stretch that." } else { "And that's the honest truth." }
+  "It got {feet(pea.peak_feet())} up, and came down {spot}. {oath}"
+}
+
+fn feet(count: Int) -> Text { count.with_noun("foot", "feet") }
 
 // The pea may be a long way from the target, so these speak of height alone.
 table rising(target: Target, voice: Voice) -> Str {

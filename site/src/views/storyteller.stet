@@ -2,6 +2,7 @@
 import ../art/portrait
 import ../game
 import ../rules/advice
+import ../rules/wording
 
 pub view Storyteller() {
   <section class="panel storyteller">
@@ -19,10 +20,7 @@ pub view Storyteller() {
         }
         if not game.scene.is_under_way() { <p class="ending">{tale.ending}</p> }
       } else {
-        <p>
-          "Pull up a chair. When a big ball bounces, it hands its hurry to the little one on top, and that one hands it to a littler one still."
-        </p>
-        <p>"You do the dropping, child, and I'll tell folks what the pea did."</p>
+        for paragraph in wording.greeting { <p>{paragraph}</p> }
       }
     </div>
     if game.latest is some(played) and not game.was_dared and not game.scene.is_under_way() {

@@ -9,6 +9,14 @@ import ../rules/wording { Voice }
 
 with test_tabs
 
+test "she greets the player until there's a drop to tell of" {
+  tab = open_tab("/")
+  expect tab.texts(css(".tale p")).map(text => text.cut('.').0)
+    == ["Pull up a chair", "You do the dropping, child, and I'll tell folks what the pea did"]
+  press_drop(tab)
+  expect not tab.has_text(css(".tale"), "Pull up a chair")
+}
+
 test "she names a landmark only once the pea has passed it" {
   set_time_limit(2m)
   tab = open_tab("/")
@@ -68,7 +76,7 @@ test "a pea goes past what's on its way, and only gets higher than the rest" {
     == ["It got 118 feet up, and came down 101 feet to the east. And that's the honest truth."]
 }
 
-// rules/tale.tests checks that each of these twenty lines speaks only of height.
+// rules/wording.tests checks that each of these twenty lines speaks only of height.
 test "a pea that comes near no target is told as getting as high as each, in either voice" {
   (lean, voice, feet, landmarks): (Int, Voice, Str, Str) = each(
     (
