@@ -175,9 +175,7 @@ fn show(played: Drop, next: Scene) {
   @scene = next
   if next is :flying(time) { lookout.cut_to(camera.framing(played.pea().reach(time))) }
   if next is :knocking(index) { sound.knock(played.bounce.collisions[index].ball()) }
-  for line in @told[already_told..] {
-    if line.event is :passed(sighting) { sound.announce(sighting.sight) }
-  }
+  for line in @told[already_told..] { sound.announce(line) }
 }
 
 // Ends a drop that's under way, just as if it had been watched until her ending.

@@ -3,7 +3,7 @@ import browser
 import storage
 
 import ./rules/balls { Ball }
-import ./rules/sightings { Sight }
+import ./rules/tale { Line }
 
 live muting = storage.slot("muted", false)
 pub live is_muted = @muting.value
@@ -26,12 +26,20 @@ pub fn knock(ball: Ball) { pluck(1500.0 / F64(ball.weight).pow(0.21), 0.15) }
 // A step of the pentatonic scale for each target, in semitones.
 const scale = [0, 2, 4, 7, 9, 12, 14, 16, 19, 24]
 
-pub fn announce(sight: Sight) {
-  match sight {
-    :rose_past(target) => pluck(pitch(scale[Int(target)]), 0.5)
-    :ringed(_) => for semitones in [19, 24, 28] { pluck(pitch(semitones), 1.4) }
-    :went_past(_) => {}
+data Note { semitones: Int, seconds: F64 }
+
+// A target's height gets a note, and a ring a chord. A place or a near miss gets nothing.
+fn notes_for(line: Line) -> List<Note> {
+  :passed(sighting) = line.event else return []
+  match sighting.sight {
+    :rose_past(target) => [Note { semitones: scale[Int(target)], seconds: 0.5 }]
+    :ringed(_) => [19, 24, 28].map(semitones => Note { semitones, seconds: 1.4 })
+    :went_past(_) => []
   }
+}
+
+pub fn announce(line: Line) {
+  for note in notes_for(line) { pluck(pitch(note.semitones), note.seconds) }
 }
 
 // A chord, strummed upward, for a dare that's won.
