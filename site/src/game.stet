@@ -22,6 +22,7 @@ pub var lean: Lean = link.read_lean(router.query("lean") else "") else 6
 pub var dare = Dare.from_name(router.query("dare") else "")
 pub var scene = Scene.poised
 pub var latest: Drop? = none
+pub var was_cut_short = false
 
 // Whether the latest drop was let go on a dare, and how it did, unless that's been cleared since.
 pub var was_dared = false
@@ -51,29 +52,6 @@ pub live told: List<Line> = if @tale is some(tale) {
 }
 
 pub live ringed = Target.all.filter(target => @told.any(line => line.tells(:ringed(target))))
-
-// Her lines for rings take turns at the foot of the picture, which may go on after the landing.
-const turn_seconds = 4.0
-live ring_lines = @told.filter(line => line.is_hit() or line.is_near_miss())
-var turns_over: Size = 0
-live line_in_turn = if @scene == :poised { none } else { @ring_lines.get(@turns_over) }
-
-// The last one to have had its turn stays until there's something to take its place.
-pub live line_at_foot: Line? = if @line_in_turn is none and @scene is :flying(_) {
-  @ring_lines.last()
-} else {
-  @line_in_turn
-}
-
-// This goes by frames, as the flight does, so that a turn isn't used up in a hidden tab.
-task time_turn {
-  run while @line_in_turn is not none
-  restart on @turns_over
-
-  var clock = await frames.start(), seconds = 0.0
-  while seconds < turn_seconds { seconds += await clock.next() }
-  @turns_over += 1
-}
 
 // The address names the stack, the lean and the dare, so that a reload doesn't lose them.
 fn write_address() { router.replace(link.query(@stack, @lean, @dare)) }
@@ -148,7 +126,7 @@ pub fn let_go() {
   @judged = if @dare is some(dare) { Verdict.of(dare, latest_tale().played) } else { none }
   prizes.count(latest_tale(), @dare)
   @scene = :falling(drop.drop_height)
-  @turns_over = 0
+  @was_cut_short = false
   lookout.glide_to(camera.close_up)
   if frames.prefers_stillness() { finish() }
 }
@@ -182,7 +160,7 @@ fn show(played: Drop, next: Scene) {
 pub fn finish() {
   if not @scene.is_under_way() { return }
   land()
-  @turns_over = @ring_lines.size
+  @was_cut_short = true
 }
 
 fn land() {

@@ -1,4 +1,5 @@
-// What the page makes of a near miss. Its turn at the foot of the picture is in foot.tests.
+// What the page makes of a near miss. Its turn at the foot of the picture is in
+// views/foot.tests.
 import test_tabs { BrowserTab, css, open_tab }
 
 import ../helpers {

@@ -13,6 +13,7 @@ import ../rules/camera { close_up }
 import ../rules/drop { drop_height }
 import ../rules/flight { Flight, Point, whole_feet }
 import ../rules/landmarks { Target }
+import ./foot { Foot }
 
 pub view Stage() {
   <div class="stage" id="stage">
@@ -48,7 +49,7 @@ pub view Stage() {
       <Altimeter pea={played.pea()}/>
     }
     <CornerButton/>
-    <Subtitle/>
+    <Foot/>
   </div>
 }
 
@@ -75,15 +76,6 @@ view CornerButton() {
         <Icon name={icons.zoom_in}/>"Back to the stack"
       }
     </button>
-  }
-}
-
-// Repeats the high points of the tale where the player is looking. The rest go by too fast.
-view Subtitle() {
-  if game.line_at_foot is some(line) {
-    <p class="subtitle" class.near-miss={line.is_near_miss()} aria-hidden="true">{line.text}</p>
-  } else if game.scene == :landed and game.tale is some(tale) {
-    <p class="subtitle" aria-hidden="true">{tale.ending}</p>
   }
 }
 
