@@ -42,6 +42,9 @@ body { background: var(--paper); color: var(--ink) }
 .panel h2 { margin: 0; font: 700 0.95rem var(--font-heading) }
 .panel small { color: var(--faded-ink); font-size: 0.82rem }
 
+/* A near miss has the same look in her tale and at the foot of the picture. */
+.near-miss { border: 1px dashed var(--ink); background: #dfe3e6 }
+
 .toast { border: 2px solid var(--ink); background: #fde7a6; color: var(--ink); font-weight: 700 }
 
 /* In their usual corner, toasts would cover the very ribbons that they announce. */

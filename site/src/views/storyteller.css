@@ -10,5 +10,5 @@ p + p { margin-top: 0.4rem }
 .opening { font-style: italic }
 .ending { font-weight: 700 }
 .ringer { padding: 0.15rem 0.4rem; border-radius: 4px; background: #fde7a6 }
-.near-miss { padding: 0.1rem 0.4rem; border: 1px dashed var(--ink); border-radius: 4px; background: #dfe3e6 }
+.near-miss { padding: 0.1rem 0.4rem; border-radius: 4px }
 .tip { padding: 0.35rem 0.5rem; border-radius: 6px; background: #e6efcf; font-size: 0.86rem }
