@@ -1,172 +1,118 @@
-// What the player has set up, and the drop that's playing or was played last.
-import router
-
+// The player's moves. A drop begins in `let_go`, and ends in `end_drop` and nowhere else. Each move
+// is whole, so a view never has to make two of them in the right order.
 import ./frames
+import ./judging
 import ./lookout
+import ./playback
 import ./prizes
 import ./rules/balls { Ball }
 import ./rules/camera
 import ./rules/dares { Dare }
 import ./rules/drop { Drop, Lean }
-import ./rules/flight { Flight }
 import ./rules/landmarks { Target }
-import ./rules/link
-import ./rules/pacing { Scene }
 import ./rules/stack { Stack }
-import ./rules/tale { Line, Tale }
-import ./rules/verdict { Verdict }
+import ./setup
 import ./sound
 
-pub var stack = link.read_stack(router.query("stack") else "basketball-baseball")
-pub var lean: Lean = link.read_lean(router.query("lean") else "") else 6
-pub var dare = Dare.from_name(router.query("dare") else "")
-pub var scene = Scene.poised
-pub var latest: Drop? = none
-pub var was_cut_short = false
-
-// Whether the latest drop was let go on a dare, and how it did, unless that's been cleared since.
-pub var was_dared = false
-var judged: Verdict? = none
-pub live verdict = if @scene.is_under_way() or @is_win_given_up { none } else { @judged }
-
-// Another tab can start over at any time.
-live is_win_given_up = @judged == :won and @dare is some(dare) and not prizes.has_won(dare)
-
-// The flight before the latest, whose trail is left up to aim by.
-pub var earlier: Flight? = none
-
-// The balls in the picture are the latest drop's, until the player begins to set up another.
-pub live pictured = if @scene != :poised and @latest is some(latest) {
-  latest
-} else {
-  Drop(@stack, @lean)
+pub fn let_go() {
+  if playback.scene.is_under_way() { return }
+  sound.wake()
+  playback.begin(Drop(setup.stack, setup.lean))
+  tale = playback.latest_tale()
+  judging.judge(tale.played, setup.dare)
+  prizes.count(tale, setup.dare)
+  if frames.prefers_stillness() { end_drop() }
 }
 
-pub live tale = @latest.map(played => Tale.of(played))
+task play {
+  run while playback.scene.is_under_way()
+  restart on playback.latest
 
-// The lines of the tale that the pea has got to.
-pub live told: List<Line> = if @tale is some(tale) {
-  tale.told_by(@scene.time_into(tale.pea))
-} else {
-  []
+  await playback.play_to_landing()
+  end_drop(is_cut_short: false)
 }
 
-pub live ringed = Target.all.filter(target => @told.any(line => line.tells(:ringed(target))))
-
-// The address names the stack, the lean and the dare, so that a reload doesn't lose them.
-fn write_address() { router.replace(link.query(@stack, @lean, @dare)) }
-
-// This waits for a pause, since a browser refuses to change its address as often as a slider moves.
-task keep_in_address {
-  restart on @stack, @lean
-
-  await sleep(250ms)
-  write_address()
+// Ends the drop that's under way, if there is one. It wins the same whether or not it was watched.
+pub fn end_drop(is_cut_short: Bool = true) {
+  if not playback.scene.is_under_way() { return }
+  playback.show_landed(is_cut_short)
+  prizes.award(playback.latest_tale())
+  if judging.verdict == :won { sound.fanfare() }
 }
 
-task show_linked_dare {
-  if @dare is some(linked) { lookout.cut_to(camera.framing(linked.goal.spot())) }
+// The verdict goes first, so that a win gets no fanfare.
+fn end_drop_and_clear_verdict() {
+  judging.clear_verdict()
+  end_drop()
 }
 
 pub fn set_stack(stack: Stack) {
-  hoist()
-  @stack = stack
-  lookout.glide_to(camera.close_up)
-}
-
-// The camera stays where it is, so that the next shot can be aimed by the last one's trail.
-pub fn set_lean(lean: Lean) {
-  hoist()
-  @lean = lean
+  end_drop()
+  build(stack, setup.lean)
 }
 
 // Moves a ball from the chest to the stack, or back. Returns false if the stack has no room for it.
 pub fn toggle(ball: Ball) -> Bool {
-  var changed = copy @stack
+  var changed = copy setup.stack
   if changed.balls.has(ball) { changed.remove(ball) } else if not changed.add(ball) { return false }
   set_stack(changed)
   true
 }
 
-// Ends any drop that's under way, too. The verdict goes first, so that it gets no fanfare.
-pub fn clear_verdict() {
-  @judged = none
-  finish()
+// The camera stays where it is, so that the next shot can be aimed by the last one's trail.
+pub fn set_lean(lean: Lean) {
+  end_drop()
+  setup.set_lean(lean)
+  playback.show_poised()
 }
 
 // Takes a dare, or with none puts it down.
 pub fn set_dare(dare: Dare?) {
-  clear_verdict()
-  @dare = dare
-  write_address()
+  end_drop_and_clear_verdict()
+  setup.set_dare(dare)
   if dare is some(taken) { lookout.glide_to(camera.framing(taken.goal.spot())) }
 }
 
+task show_linked_dare {
+  if setup.dare is some(linked) { lookout.cut_to(camera.framing(linked.goal.spot())) }
+}
+
+// These two end the drop before they see what's best, since that drop may be about to be.
+pub fn rebuild_record() {
+  end_drop()
+  build(Stack.of(prizes.record.balls), prizes.record.lean)
+}
+
+pub fn rebuild_best_try(dare: Dare) {
+  end_drop_and_clear_verdict()
+  if prizes.best_try(dare) is some(best) { build(best.stack, best.lean) }
+  set_dare(dare)
+}
+
+// The prizes go first, so that a drop in mid-air is praised for none of them.
+pub fn start_over() {
+  prizes.forget()
+  end_drop_and_clear_verdict()
+  show_stack()
+}
+
 pub fn look_at(target: Target) {
-  finish()
+  end_drop()
   lookout.glide_to(camera.framing(target.ring()))
 }
 
 pub fn look_at_stack() {
-  hoist()
+  end_drop()
+  show_stack()
+}
+
+fn build(stack: Stack, lean: Lean) {
+  setup.set_stack(stack)
+  setup.set_lean(lean)
+  show_stack()
+}
+
+fn show_stack() {
+  playback.show_poised()
   lookout.glide_to(camera.close_up)
-}
-
-fn hoist() {
-  finish()
-  @scene = :poised
-}
-
-pub fn let_go() {
-  if @scene.is_under_way() { return }
-  sound.wake()
-  @earlier = @latest?.pea()
-  @latest = Drop(@stack, @lean)
-  @was_dared = @dare is not none
-  @judged = if @dare is some(dare) { Verdict.of(dare, latest_tale().played) } else { none }
-  prizes.count(latest_tale(), @dare)
-  @scene = :falling(drop.drop_height)
-  @was_cut_short = false
-  lookout.glide_to(camera.close_up)
-  if frames.prefers_stillness() { finish() }
-}
-
-fn latest_tale() -> Tale { @tale else panic("a drop has been let go") }
-
-task play {
-  run while @scene.is_under_way()
-  restart on @latest
-
-  played = latest_tale().played
-  var clock = await frames.start(), seconds = 0.0
-  loop {
-    seconds += await clock.next()
-    next = pacing.scene_at(played, seconds)
-    if next == :landed { return land() }
-    show(played, next)
-  }
-}
-
-fn show(played: Drop, next: Scene) {
-  if next == @scene { return }
-  already_told = @told.size
-  @scene = next
-  if next is :flying(time) { lookout.cut_to(camera.framing(played.pea().reach(time))) }
-  if next is :knocking(index) { sound.knock(played.bounce.collisions[index].ball()) }
-  for line in @told[already_told..] { sound.announce(line) }
-}
-
-// Ends a drop that's under way, just as if it had been watched until her ending.
-pub fn finish() {
-  if not @scene.is_under_way() { return }
-  land()
-  @was_cut_short = true
-}
-
-fn land() {
-  report = latest_tale()
-  @scene = :landed
-  prizes.award(report)
-  if @verdict == :won { sound.fanfare() }
-  lookout.glide_to(camera.framing(report.pea.reach(report.pea.duration)))
 }

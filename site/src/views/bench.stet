@@ -7,6 +7,7 @@ import ../art/ball_art { Badge }
 import ../game
 import ../rules/balls { Ball, chest }
 import ../rules/stack { Stack, most_balls }
+import ../setup
 
 fn toggle(ball: Ball) {
   if not game.toggle(ball) { toasts.show("Five balls is the limit. Put one back first.") }
@@ -21,7 +22,7 @@ pub view Chest() {
           class="plain"
           aria-label={ball.label}
           aria-describedby="about-{ball.name}"
-          aria-pressed={game.stack.balls.has(ball)}
+          aria-pressed={setup.stack.balls.has(ball)}
           on.click={toggle(ball)}
         >
           <Badge ball={ball}/>
@@ -37,7 +38,7 @@ fn about(ball: Ball) -> Text { "{ball.weight_text()} · {ball.bounciness}%" }
 
 // The list reads from the top down, as the stack stands.
 pub view StackList() {
-  live top_down = game.stack.balls.reversed()
+  live top_down = setup.stack.balls.reversed()
 
   fn reorder(move: sortable.Move<Ball>) {
     var order = copy @top_down
@@ -72,7 +73,7 @@ pub view StackList() {
         </button>
       }
     </Sortable>
-    if not game.stack.is_full() { <p class="vacancy">"Pick a ball to slip under the pea."</p> }
+    if not setup.stack.is_full() { <p class="vacancy">"Pick a ball to slip under the pea."</p> }
   </section>
 }
 

@@ -2,7 +2,9 @@
 import icons { Icon }
 
 import ../game
+import ../playback
 import ../rules/drop { lean_text, most_lean }
+import ../setup
 import ./slider { Slider }
 import ./slow_replay { SlowReplay }
 import ./stage
@@ -16,19 +18,19 @@ pub view Controls() {
   var is_replaying = false
 
   fn open_replay() {
-    game.finish()
+    game.end_drop()
     @is_replaying = true
   }
 
   <div class="panel controls">
     <label>
-      <span>"Lean: " <b>{lean_text(game.lean)}</b></span>
+      <span>"Lean: " <b>{lean_text(setup.lean)}</b></span>
       <Slider
         aria-label="Lean"
-        aria-valuetext={lean_text(game.lean)}
+        aria-valuetext={lean_text(setup.lean)}
         min={-most_lean}
         max={most_lean}
-        position={game.lean}
+        position={setup.lean}
         on.slide={game.set_lean(value)}
       />
     </label>
@@ -36,16 +38,16 @@ pub view Controls() {
     <button
       id="let-go"
       class="primary let-go"
-      aria-disabled={game.scene.is_under_way()}
+      aria-disabled={playback.scene.is_under_way()}
       on.click={let_go()}
     >
       "Let ’er drop!"
     </button>
-    <button disabled={game.latest is none} on.click={open_replay()}>
+    <button disabled={playback.latest is none} on.click={open_replay()}>
       <Icon name={icons.snail}/>"Slow replay"
     </button>
   </div>
-  if @is_replaying and game.latest is some(played) {
+  if @is_replaying and playback.latest is some(played) {
     <SlowReplay played={played} on.close={@is_replaying = false}/>
   }
 }

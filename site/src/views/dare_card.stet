@@ -3,8 +3,10 @@ import browser
 import icons { Icon }
 
 import ../game
+import ../judging
 import ../prizes
 import ../rules/dares { Dare }
+import ../setup
 import ./dare_list { DareList }
 
 // This button goes with the dare, so it hands the focus to the one beside it.
@@ -19,12 +21,12 @@ pub view DareCard() {
   <section
     id="dare"
     class="panel dare-card"
-    class.taken={game.dare is not none}
+    class.taken={setup.dare is not none}
     aria-label="Your dare"
   >
-    <h2>{game.dare?.label else "Aunt Tabitha dares you"}</h2>
+    <h2>{setup.dare?.label else "Aunt Tabitha dares you"}</h2>
     <div class="buttons">
-      if game.dare is not none {
+      if setup.dare is not none {
         <button class="ghost small" on.click={put_down()}>"Put it down"</button>
       }
       <button
@@ -37,13 +39,13 @@ pub view DareCard() {
         "Dares" <small>"{prizes.dares_won}/{Dare.all.size}"</small>
       </button>
     </div>
-    if game.dare is some(dare) { <Particulars dare={dare}/> }
+    if setup.dare is some(dare) { <Particulars dare={dare}/> }
   </section>
   if @shows_list { <DareList on.close={@shows_list = false}/> }
 }
 
 view Particulars(dare: Dare) {
-  live is_kept = dare.terms.are_kept_by(game.stack)
+  live is_kept = dare.terms.are_kept_by(setup.stack)
 
   <p class="terms"><b>"Terms: "</b>{dare.terms.text()}</p>
   <p class="goal"><b>"Goal: "</b>{dare.goal.text()}</p>
@@ -52,7 +54,7 @@ view Particulars(dare: Dare) {
     "Your stack {if @is_kept { "keeps" } else { "breaks" }} the terms."
   </p>
   <div class="outcome" role="status">
-    if game.verdict is some(verdict) {
+    if judging.verdict is some(verdict) {
       <p class="last-drop" class.fanfare={verdict == :won}>
         if verdict == :won {
           <Icon name={icons.party_popper}/>

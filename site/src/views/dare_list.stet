@@ -5,24 +5,23 @@ import widgets/dialog
 import ../game
 import ../prizes
 import ../rules/dares { Dare }
+import ../setup
 import ./stage
 
 pub view DareList(on.close) {
-  fn choose(dare: Dare) {
-    game.set_dare(dare)
+  fn back_to_picture() {
     on.close()
     stage.bring_into_view()
   }
 
-  fn rebuild(dare: Dare) {
-    // A drop that's still in the air may be about to be the best try.
-    game.clear_verdict()
-    if prizes.best_try(dare) is some(best) {
-      game.set_stack(best.stack)
-      game.set_lean(best.lean)
-    }
+  fn choose(dare: Dare) {
+    game.set_dare(dare)
+    back_to_picture()
+  }
 
-    choose(dare)
+  fn rebuild(dare: Dare) {
+    game.rebuild_best_try(dare)
+    back_to_picture()
   }
 
   <dialog.Dialog class="dare-list" aria-label="Aunt Tabitha's dares" on.close={on.close()}>
@@ -41,7 +40,7 @@ pub view DareList(on.close) {
             class="plain choice"
             aria-label={dare.label}
             aria-describedby="about-{dare.name}"
-            aria-current={game.dare == dare}
+            aria-current={setup.dare == dare}
             on.click={choose(dare)}
           >
             <b>{dare.label}</b>

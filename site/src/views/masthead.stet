@@ -4,16 +4,8 @@ import widgets/dialog
 
 import ../game
 import ../prizes
-import ../rules/stack { Stack }
 import ../sound
 import ./share { ShareButton }
-
-fn rebuild_record() {
-  // A drop that's still in the air may be about to take the record.
-  game.finish()
-  game.set_stack(Stack.of(prizes.record.balls))
-  game.set_lean(prizes.record.lean)
-}
 
 pub view Masthead() {
   var shows_help = false
@@ -22,7 +14,11 @@ pub view Masthead() {
     <h1>"The Tallest Bounce"</h1>
     <p class="motto">"Stack them heavy to light, let go, and send one pea to the clouds."</p>
     if prizes.record.feet > 0 {
-      <button class="ghost record" data-tip="Build that stack again" on.click={rebuild_record()}>
+      <button
+        class="ghost record"
+        data-tip="Build that stack again"
+        on.click={game.rebuild_record()}
+      >
         <Icon name={icons.trophy}/>"Record: {prizes.record.feet.with_commas()} ft"
       </button>
     }
@@ -50,15 +46,12 @@ view SoundButton() {
   </button>
 }
 
-action start_over() {
+action ask_to_start_over() {
   skip if running
 
   question = "Forget your record, your ribbons and your best tries at the dares?"
   if await dialog.confirm(question, accept: "Forget them", is_destructive: true) {
-    // A drop is praised for what's held as it ends, so one in mid-air is ended only after this.
-    prizes.forget()
-    game.clear_verdict()
-    game.look_at_stack()
+    game.start_over()
   }
 }
 
@@ -84,7 +77,7 @@ view Help(on.close) {
       </li>
     </ol>
     <footer>
-      <button class="ghost" on.click={start_over()}>"Start over"</button>
+      <button class="ghost" on.click={ask_to_start_over()}>"Start over"</button>
       <button class="primary" autofocus on.click={on.close()}>"Got it"</button>
     </footer>
   </dialog.Dialog>

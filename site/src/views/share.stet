@@ -3,15 +3,15 @@ import browser
 import icons { Icon }
 import widgets/toasts
 
-import ../game
 import ../rules/link
+import ../setup
 
 action copy_link() {
   skip if running
 
   address = window.location.origin
     + window.location.pathname
-    + "{link.query(game.stack, game.lean, game.dare)}"
+    + "{link.query(setup.stack, setup.lean, setup.dare)}"
   if await Clipboard.write(address) {
     toasts.show("A link to this stack is on your clipboard.", kind: :success)
   } else {

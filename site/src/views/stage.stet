@@ -7,12 +7,14 @@ import ../art/county
 import ../art/goal_art
 import ../game
 import ../lookout
+import ../playback
 import ../prizes
 import ../rules/balls { Ball }
 import ../rules/camera { close_up }
 import ../rules/drop { drop_height }
 import ../rules/flight { Flight, Point, whole_feet }
 import ../rules/landmarks { Target }
+import ../setup
 import ./foot { Foot }
 
 pub view Stage() {
@@ -31,20 +33,22 @@ pub view Stage() {
       <county.Landmarks camera={lookout.camera}/>
       <county.Rig
         camera={lookout.camera}
-        degrees={drop.degrees(game.lean)}
-        is_sprung={game.scene != :poised}
+        degrees={drop.degrees(setup.lean)}
+        is_sprung={playback.scene != :poised}
       />
-      if game.dare is some(dare) {
+      if setup.dare is some(dare) {
         <goal_art.Marker goal={dare.goal} camera={lookout.camera}/>
       }
       for target in Target.all { <Ring target={target}/> }
-      if game.scene == :poised { <LeanLine/> }
-      if game.earlier is some(pea) { <path class="trail earlier" d={trail(pea, pea.duration)}/> }
-      if game.latest is some(played) { <Trail pea={played.pea()}/> }
+      if playback.scene == :poised { <LeanLine/> }
+      if playback.earlier is some(pea) {
+        <path class="trail earlier" d={trail(pea, pea.duration)}/>
+      }
+      if playback.latest is some(played) { <Trail pea={played.pea()}/> }
       <Balls/>
     </svg>
-    if game.latest is some(played)
-        and game.scene is (:flying(_) | :landed)
+    if playback.latest is some(played)
+        and playback.scene is (:flying(_) | :landed)
         and not played.pea().is_dud() {
       <Altimeter pea={played.pea()}/>
     }
@@ -55,7 +59,7 @@ pub view Stage() {
 
 // On a phone, this brings along as much of the dare and its verdict as fits under the picture.
 pub fn bring_into_view() {
-  if game.dare is not none { Window.scroll_into_view("dare") }
+  if setup.dare is not none { Window.scroll_into_view("dare") }
   Window.scroll_into_view("stage")
 }
 
@@ -66,10 +70,10 @@ fn back_to_stack() {
 
 // One button does both jobs, so that if it has the focus when the drop ends, it keeps it.
 view CornerButton() {
-  live skips = game.scene.is_under_way()
+  live skips = playback.scene.is_under_way()
 
-  if game.scene != :poised or lookout.goal != close_up {
-    <button class="corner small" on.click={if @skips { game.finish() } else { back_to_stack() }}>
+  if playback.scene != :poised or lookout.goal != close_up {
+    <button class="corner small" on.click={if @skips { game.end_drop() } else { back_to_stack() }}>
       if @skips {
         <Icon name={icons.fast_forward}/>"Skip ahead"
       } else {
@@ -80,11 +84,11 @@ view CornerButton() {
 }
 
 view Altimeter(pea: Flight) {
-  live highest = whole_feet(pea.reach(game.scene.time_into(pea)).y)
+  live highest = whole_feet(pea.reach(playback.scene.time_into(pea)).y)
 
   <p class="altimeter">
     <b>"{@highest.with_commas()} ft"</b>
-    if game.scene == :landed and prizes.is_new_record { <small>"A new record!"</small> }
+    if playback.scene == :landed and prizes.is_new_record { <small>"A new record!"</small> }
   </p>
 }
 
@@ -95,16 +99,16 @@ fn placed(point: Point) -> Text {
 }
 
 view Balls() {
-  live balls = game.pictured.stack.with_pea()
+  live balls = playback.pictured.stack.with_pea()
 
   for level, ball in @balls key ball {
-    <PlacedBall ball={ball} center={game.scene.place(game.pictured, level)}/>
+    <PlacedBall ball={ball} center={playback.scene.place(playback.pictured, level)}/>
   }
 
-  if game.scene is :knocking(index) {
-    level = game.pictured.bounce.collisions[index].level
-    contact =
-      game.scene.place(game.pictured, level).plus(drop.upward(game.lean), -@balls[level].radius())
+  if playback.scene is :knocking(index) {
+    level = playback.pictured.bounce.collisions[index].level
+    contact = playback.scene.place(playback.pictured, level)
+      .plus(drop.upward(setup.lean), -@balls[level].radius())
     <g transform="translate({placed(contact)})"><ball_art.Spark/></g>
   }
 }
@@ -124,7 +128,7 @@ view PlacedBall(ball: Ball, center: Point) {
 
 view Ring(target: Target) {
   live radius = target.ring_radius * lookout.camera.scale()
-  live is_just_won = game.scene is :flying(_) and game.ringed.has(target)
+  live is_just_won = playback.scene is :flying(_) and playback.ringed.has(target)
   live has_room = 65.0 < lookout.camera.place(target.ring()).x < camera.width - 65.0
 
   if 4.0 < @radius < 150.0 {
@@ -148,13 +152,13 @@ view Ring(target: Target) {
 // Shows the lean, even when the stack is too far away to see.
 view LeanLine() {
   live foot = Point { x: 0.0, y: drop_height }
-  live tip = @foot.plus(drop.upward(game.lean), lookout.camera.span * 0.55)
+  live tip = @foot.plus(drop.upward(setup.lean), lookout.camera.span * 0.55)
 
   <path class="lean-line" d="M{placed(@foot)}L{placed(@tip)}"/>
 }
 
 view Trail(pea: Flight) {
-  live path = trail(pea, game.scene.time_into(pea))
+  live path = trail(pea, playback.scene.time_into(pea))
 
   <path class="trail-edge" d={@path}/>
   <path class="trail latest" d={@path}/>
