@@ -1,4 +1,5 @@
 // The player's record and best tries, which are kept in the browser.
+import json { Json }
 import storage
 import widgets/toasts
 
@@ -8,18 +9,33 @@ import ./rules/record { Record }
 import ./rules/tale { Tale }
 import ./rules/tries { Tries, Try }
 
-live saved = storage.slot("record", Record {})
+live saved_record = storage.slot("record", Record {})
 
 // These have their own key, since a tab from before the dares would drop them from the record's.
 live saved_tries = storage.slot("tries", Tries())
 
-// While a drop is under way, the page shows what was saved before it, to keep the suspense.
-var before_drop: Record? = none
-pub live record = @before_drop else @saved.value
-var tries_before_drop: Tries? = none
-live tries = @tries_before_drop else @saved_tries.value
+live shown_record = in_suspense(@saved_record)
+live shown_tries = in_suspense(@saved_tries)
+pub live record = @shown_record.value
 
-live best_tries = Dare.all.filter_map(dare => @tries.best(dare))
+// A drop is saved as soon as it's let go, since the page may be closed before the pea lands. To
+// keep the suspense, `value` stays as it was before that change until `catch_up` is called.
+helper in_suspense<T: Json + Copy + Owned>(saved: storage.slot<T>) {
+  var before: T? = none
+  pub live value = @before else saved.value
+
+  pub fn change(make_change: pure fn(edit T)) {
+    @before = saved.change(it => {
+      was = copy it
+      make_change(edit it)
+      was
+    })
+  }
+
+  pub fn catch_up() { @before = none }
+}
+
+live best_tries = Dare.all.filter_map(dare => @shown_tries.value.best(dare))
 pub live dares_won = @best_tries.count(best => best.verdict == :won)
 
 pub fn best_try(dare: Dare) -> Try? { @best_tries.first_where(best => best.dare == dare) }
@@ -30,30 +46,21 @@ pub fn has_won(dare: Dare) -> Bool { best_try(dare)?.verdict == some(:won) }
 var feet_won: Int? = none
 pub live is_new_record = @feet_won == some(@record.feet)
 
-// A drop is saved as soon as it's let go, since the page may be closed before the pea lands.
 pub fn count(tale: Tale, dare: Dare?) {
   if tale.pea.is_dud() { return }
-  @before_drop = @saved.change(it => {
-    before = copy it
-    it.add(tale)
-    before
-  })
-
+  @shown_record.change(it => it.add(tale))
   if dare is some(had) and Try.of(had, tale.played.stack, tale.played.lean) is some(latest) {
-    @tries_before_drop = @saved_tries.change(it => {
-      before = copy it
-      it.add(latest)
-      before
-    })
+    @shown_tries.change(it => it.add(latest))
   }
 }
 
 // Shows what the drop that was counted has won. Another tab may have changed the record since.
 pub fn award(tale: Tale) {
-  @tries_before_drop = none
+  before = @record
+  @shown_record.catch_up()
+  @shown_tries.catch_up()
   @feet_won = none
   if tale.pea.is_dud() { return }
-  before = @before_drop.take() else panic("a drop is counted before it's awarded")
   earned = Praise.of(tale, before, @record)
   if earned.is_record { @feet_won = @record.feet }
   for target in earned.ribbons {
@@ -70,6 +77,6 @@ pub fn award(tale: Tale) {
 }
 
 pub fn forget() {
-  @saved.set(Record {})
+  @saved_record.set(Record {})
   @saved_tries.set(Tries())
 }
