@@ -36,7 +36,7 @@ task play {
 pub fn end_drop(is_cut_short: Bool = true) {
   if not playback.scene.is_under_way() { return }
   playback.show_landed(is_cut_short)
-  prizes.award(playback.latest_tale())
+  prizes.award()
   if judging.verdict == :won { sound.fanfare() }
 }
 

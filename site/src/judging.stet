@@ -4,16 +4,15 @@ import ./prizes
 import ./rules/dares { Dare }
 import ./rules/drop { Drop }
 import ./rules/verdict { Verdict }
-import ./setup
 
 // This outlasts the verdict, since a dared drop never gets a tip.
 pub var was_dared = false
 
 var judged: Verdict? = none
-pub live verdict = if playback.scene.is_under_way() or @is_win_given_up { none } else { @judged }
 
-// Another tab can start over at any time.
-live is_win_given_up = @judged == :won and setup.dare is some(dare) and not prizes.has_won(dare)
+// "Dare won!" is praise, so it goes if another tab starts over. Any other verdict stays.
+live is_due = @judged != :won or prizes.praised.any(prize => prize is :dare(_))
+pub live verdict = if @is_due and not playback.scene.is_under_way() { @judged } else { none }
 
 pub fn judge(played: Drop, dare: Dare?) {
   @was_dared = dare is not none

@@ -4,7 +4,7 @@ import storage
 import widgets/toasts
 
 import ./rules/dares { Dare }
-import ./rules/praise { Praise }
+import ./rules/praise { Prize }
 import ./rules/record { Record }
 import ./rules/tale { Tale }
 import ./rules/tries { Tries, Try }
@@ -36,43 +36,48 @@ helper in_suspense<T: Json + Copy + Owned>(saved: storage.slot<T>) {
 }
 
 live best_tries = Dare.all.filter_map(dare => @shown_tries.value.best(dare))
-pub live dares_won = @best_tries.count(best => best.verdict == :won)
+pub live dares_won = @best_tries.filter(best => best.verdict == :won).map(best => best.dare)
 
 pub fn best_try(dare: Dare) -> Try? { @best_tries.first_where(best => best.dare == dare) }
 
-pub fn has_won(dare: Dare) -> Bool { best_try(dare)?.verdict == some(:won) }
+// What the latest drop won, and as much of that as the player holds.
+var won: List<Prize> = []
+pub live praised = praise.due(@won, @record, @dares_won)
 
-// The record that was set by the drop that was awarded last. It's news only while it stands.
-var feet_won: Int? = none
-pub live is_new_record = @feet_won == some(@record.feet)
-
+// Saves a drop as it's let go. A dud changes nothing, and wins nothing.
 pub fn count(tale: Tale, dare: Dare?) {
+  @won = []
   if tale.pea.is_dud() { return }
+  tried = if dare is some(had) { Try.of(had, tale.played.stack, tale.played.lean) } else { none }
   @shown_record.change(it => it.add(tale))
-  if dare is some(had) and Try.of(had, tale.played.stack, tale.played.lean) is some(latest) {
-    @shown_tries.change(it => it.add(latest))
-  }
+  if tried is some(latest) { @shown_tries.change(it => it.add(latest)) }
+
+  // In suspense, the record is still the one that this drop had to beat.
+  @won = praise.won_by(tale, @record, tried)
 }
 
-// Shows what the drop that was counted has won. Another tab may have changed the record since.
-pub fn award(tale: Tale) {
-  before = @record
+// Shows what the drop that was counted has won, now that it's over.
+pub fn award() {
   @shown_record.catch_up()
   @shown_tries.catch_up()
-  @feet_won = none
-  if tale.pea.is_dud() { return }
-  earned = Praise.of(tale, before, @record)
-  if earned.is_record { @feet_won = @record.feet }
-  for target in earned.ribbons {
-    toasts.show("A blue ribbon for the {target.label.lower_ascii()}!", kind: :success)
-  }
 
-  if earned.completes_set {
-    toasts.show(
+  // A record that was lost in mid-air isn't news even if another tab sets it again.
+  due = @praised
+  @won.retain(prize => prize is not :record(_) or due.has(prize))
+  for prize in due { announce(prize) }
+}
+
+fn announce(prize: Prize) {
+  match prize {
+    :ribbon(target) =>
+      toasts.show("A blue ribbon for the {target.label.lower_ascii()}!", kind: :success)
+    :every_ribbon => toasts.show(
       "That's every ribbon in the county. Nobody will ever believe you.",
       kind: :success,
       duration: 20s,
     )
+    // The altimeter and the dare's card show these, for as long as they're praised.
+    :record(_) | :dare(_) => {}
   }
 }
 

@@ -36,7 +36,7 @@ pub view DareCard() {
         aria-haspopup="dialog"
         on.click={@shows_list = true}
       >
-        "Dares" <small>"{prizes.dares_won}/{Dare.all.size}"</small>
+        "Dares" <small>"{prizes.dares_won.size}/{Dare.all.size}"</small>
       </button>
     </div>
     if setup.dare is some(dare) { <Particulars dare={dare}/> }

@@ -27,7 +27,7 @@ pub view DareList(on.close) {
   <dialog.Dialog class="dare-list" aria-label="Aunt Tabitha's dares" on.close={on.close()}>
     <header>
       <h2>"Aunt Tabitha's dares"</h2>
-      <small class="dares-won">"{prizes.dares_won} of {Dare.all.size} won"</small>
+      <small class="dares-won">"{prizes.dares_won.size} of {Dare.all.size} won"</small>
       <button class="ghost icon" aria-label="Close" on.click={on.close()}>
         <Icon name={icons.x}/>
       </button>

@@ -85,10 +85,11 @@ view CornerButton() {
 
 view Altimeter(pea: Flight) {
   live highest = whole_feet(pea.reach(playback.scene.time_into(pea)).y)
+  live is_record = prizes.praised.any(prize => prize is :record(_))
 
   <p class="altimeter">
     <b>"{@highest.with_commas()} ft"</b>
-    if playback.scene == :landed and prizes.is_new_record { <small>"A new record!"</small> }
+    if playback.scene == :landed and @is_record { <small>"A new record!"</small> }
   </p>
 }
 
