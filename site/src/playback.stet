@@ -41,7 +41,7 @@ pub live ringed = Target.all.filter(target => @told.any(line => line.tells(:ring
 pub fn begin(played: Drop) {
   @earlier = @latest?.pea()
   @latest = played
-  @scene = :falling(drop.drop_height)
+  (@scene, @was_cut_short) = (:falling(drop.drop_height), false)
   lookout.glide_to(camera.close_up)
 }
 

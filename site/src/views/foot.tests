@@ -3,8 +3,8 @@ import random
 import test_tabs { BrowserTab, becomes_true, css, open_tab, wait }
 
 import ../helpers {
-  altimeter, drop_and_skip, drop_linked, open_watched, pick, press_drop, start_over, take_dare,
-  tall_stack,
+  altimeter, drop_and_skip, drop_linked, open_watched, pick, press_drop, skip_ahead, start_over,
+  take_dare, tall_stack,
 }
 import ../rules/balls { chest }
 import ../rules/drop { Drop }
@@ -59,6 +59,20 @@ test "a second ring's line waits its turn, and her ending waits for that" {
 
   wait(300ms)
   expect tab.has_text(css(".subtitle:not(.near-miss)"), "It got 5,580 feet up")
+}
+
+test "a ring's line gets the same four seconds, however the drop before it ended" {
+  set_time_limit(2m)
+  tab = open_watched()
+  drop_on_the_cat(tab)
+  if each(true, false) { skip_ahead(tab) }
+  expect becomes_true(12s, () => foot(tab) == cats_ending)
+  press_drop(tab)
+  expect becomes_true(10s, () => foot(tab) == cats_line)
+  wait(3900ms)
+  expect foot(tab) == cats_line
+  wait(200ms)
+  expect foot(tab) == cats_ending
 }
 
 // The pea peaks at 86 feet after 2.3 seconds, and is closest to the ring after 2.6.
