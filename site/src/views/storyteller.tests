@@ -17,6 +17,19 @@ test "she greets the player until there's a drop to tell of" {
   expect not tab.has_text(css(".tale"), "Pull up a chair")
 }
 
+test "the example in README.md is told as it's shown there" {
+  tab = open_tab("/?stack=basketball-baseball&lean=20")
+  drop_and_skip(tab)
+  expect tab.is_visible("10.0° east")
+  expect tab.texts(css(".tale p")) == [
+    "I once saw a pea on a baseball on a basketball, and down they all came.",
+    "Up went the pea, higher than the porch roof, whistling as it went.",
+    "It went past the pump, and didn't stop for a drink.",
+    "It rose higher than the barn, and the hens laid square eggs for a week.",
+    "It got 37 feet up, and came down 35 feet to the east. And that's the honest truth.",
+  ]
+}
+
 test "she names a landmark only once the pea has passed it" {
   set_time_limit(2m)
   tab = open_tab("/")
