@@ -189,7 +189,7 @@ fn unrounded_speeds(balls: [Ball]) -> List<F64> {
 // of them jammed.
 fn bounce_all_from(stack: Stack) -> (Int, Int) {
   bounce = Bounce.of(stack.with_pea())
-  expect bounce.end().bodies.all(body => body.speed >= 0)
+  expect bounce.end().bodies.all(body => body.speed >= 0) and bounce.collisions.size <= 64
   expect modeled_knocks(stack.with_pea()) == bounce.collisions.map(it => {
     (it.wait, Int(it.level), it.after.bodies.map(body => body.speed))
   })

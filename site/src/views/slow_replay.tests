@@ -78,7 +78,7 @@ test "it plays by itself, pauses, and starts again from the end" {
   expect caption(tab).starts_with("The whole stack")
 }
 
-// No stack has more knocks than this one.
+// No stack has more knocks than this one, as rules/bounce.tests shows.
 test "the longest replay takes about 15 seconds" {
   set_time_limit(2m)
   tab = open_watched()
