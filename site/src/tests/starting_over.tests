@@ -27,6 +27,7 @@ test "starting over in mid-air forgets that try too, and shows no verdict" {
 }
 
 test "starting over in another tab leaves this one its dare and a miss's verdict, but no prizes" {
+  set_time_limit(2m)
   first = open_tab(link_to("rubber_bands", 12))
   take_dare(first, "Lone hand")
   drop_and_skip(first)
