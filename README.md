@@ -21,7 +21,7 @@ Open <http://127.0.0.1:8080/?stack=basketball-baseball&lean=20>. A link lists it
 ### The stack
 
 - You stack up to five of the chest's twelve balls, each only once, and drag them into order. The pea is always on top, and isn't one of the five.
-- A stack from a link or a saved record has the first five different balls listed, leaving out any pea. Putting a ball back leaves the rest in order.
+- A stack from a link or a saved record has the first five different balls listed, in order, leaving out any pea. Putting a ball back leaves the rest in order.
 - The stack leans up to 12° either way.
 
 ### The bounce and the flight
@@ -55,6 +55,7 @@ Open <http://127.0.0.1:8080/?stack=basketball-baseball&lean=20>. A link lists it
 
 ### The foot of the picture
 
+- It shows only what she has told of the latest drop, in her order.
 - Each line for a ring, hit or nearly, has four seconds there. The next such line, or her ending, waits its turn, and until there is one the line stays. The seconds stand still in a hidden tab, as the flight does.
 - Nothing else waits. The flight, the tale, the sounds, the verdict and the prizes keep their timing, and you can drop again once the pea lands.
 - A drop that's skipped or cut short shows her ending at once. Whatever clears her ending, such as a change of stack or lean, also clears the lines that are showing or waiting.
@@ -131,7 +132,7 @@ Three gaps run through all the proofs.
 | Time order | Each collision is the next to happen, between things that are touching and closing. Time is never rounded, no ball passes into anything, and the bounce ends with no collision left over. | No speed overflows, for all 108,385 stacks. |
 | Energy | No collision adds any, rounding included. A knock is as lively as the rules say, and changes only the balls that meet and those jammed to them. It keeps momentum, except against the millstone, and rounds a speed by under a billionth of the landing speed. | Every stack bounces as a separate model says, and rounding moves no final speed by over a millionth of the landing speed. Every stack of two, and four taller ones, end as a simulation in small steps says. |
 | The flight | The bounce is of your stack, and keeps its order. Each ball flies from its own place at the speed that the bounce left it, and the pea's flight is the one that's told and scored. | Leaning adds no energy, and each ball's start, path, peak and landing are right. |
-| Her tale | She tells just what the pea passed or hit, once each and in order, and is never ahead of it or behind. | Each sentence names only its own landmark, a target's speaks of height alone, and her opening and ending name none. Her ending's figures are right. |
+| Her tale | Apart from near misses, she tells just what the pea passed or hit, once each and in order, and is never ahead of it or behind. | Each sentence names only its own landmark, a target's speaks of height alone, and her opening and ending name none. Her ending's figures are right. |
 | Near misses | Each gets one line, with the right moment and figure, and no other ring does. It wins no ribbon or dare, and a verdict's figure is the same as hers. | The line names its target only when it may. |
 | Duds | Just the duds end in "Thud", and none counts toward the record or the ribbons. | The page shows no height or praise for one, and saves nothing. |
 | Dares | The verdict is the first that fits, and a height's or a landing's miss is measured rightly. If the terms are kept, it agrees with her on duds and rings, and wins a height only if she tells of it. | Every dare and ring can be won, and a drop is judged by the right dare. A far miss of a ring has the right figure, the figures fit her ending, and she doesn't name a target that was too high. |
