@@ -108,11 +108,22 @@ fn state(tab: BrowserTab, is_slider: Bool) -> List<Text> {
   tab.texts(css("main, dialog")) + [tab.address(), thumb]
 }
 
+// A ball's handle drags it, and a ball that's dragged near the screen's edge brings the page along.
+// That would pass for a touch that scrolled, so a handle is swiped in the middle of the screen.
+fn center_if_handle(tab: BrowserTab, control: Str) {
+  if not tab.name_of(control).starts_with("Move ") { return }
+  box = tab.bounding_box(control)
+  tab.scroll_by(control, 0.0, box.y + (box.height - F64(short_screen)) / 2.0)
+  wait(500ms)
+  expect 150.0 < tab.bounding_box(control).y < 220.0
+}
+
 // Swipes from the left part of the control that has the focus, down the screen if `sign` is 1. The
 // finger first wobbles some pixels to the right, and then goes `slant` pixels right for each one
 // along. Returns whether that scrolled, and if so expects that it did nothing else.
 fn swipe(tab: BrowserTab, sign: F64, wobble: F64, slant: F64) -> Bool {
   control = css(":focus")
+  center_if_handle(tab, control)
   is_slider = tab.count(css("input:focus")) == 1
   (box, tops, was) = (tab.bounding_box(control), heading_tops(tab), state(tab, is_slider))
   (x, y, length) = (box.width / 5.0, box.height / 2.0, 32.0)
